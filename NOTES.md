@@ -1,0 +1,27 @@
+# Notes
+
+## Open questions about the spec
+- **Which diagonal splits a square?** The spec doesn't say, and the choice can change a verdict.
+  Every square is split from its top left corner to its bottom right one.
+- **What is a viewpoint "for a combination of summits"?** Each trail point is listed once, under
+  exactly the summits that it sees. So a point that sees A, B and C isn't repeated under A and B.
+- **Is the trail between two trail points searched?** No, only the given points are. They and the
+  summits lie on grid points, and the tripod height is a whole number, like the elevations.
+- **Does the Earth's curve count?** The spec gives no distances, so sight lines are straight over a
+  flat Earth. The real curve hides about 2 m more at the middle of a 10 km line, and 50 m at 50 km.
+
+## Rules that must always hold
+1. I'm told that a summit is visible only if my sight line clears all the terrain on the way.
+2. A sight line that just grazes the ground is blocked.
+3. If my sight line does clear all the terrain, I'm told that the summit is visible.
+4. The camera height that I'm given works, and no smaller whole number does.
+5. If an elevation along the line is missing, I'm never told that the summit is visible, or that
+   some height will work.
+6. Each of my trail points is listed once, under exactly the summits that are visible from it.
+
+## Other rules
+- An elevation is "along a line" if the ground under the line depends on it. A line that runs along
+  an edge, or through a grid point, doesn't depend on the corners to either side.
+- A tripod height of 0 is allowed. From there, a line to a neighboring grid point lies on the
+  ground, so it's blocked.
+- A summit is visible from its own grid point at any height, unless its elevation is missing.
