@@ -1,0 +1,48 @@
+// The ground: a grid of elevations, with each square split into two flat triangles by the diagonal
+// from its top left corner to its bottom right one.
+
+// A grid point. Both numbers count from 0, at the top left.
+pub data Point { column: Size, row: Size }
+
+pub type Scale = Int where it > 0
+
+// A place that may lie between grid points, at column `x / scale` and row `y / scale`. Keeping the
+// fractions exact is what lets a grazing line be told from one that barely clears.
+pub data Spot { x: Int, y: Int, scale: Scale } where x >= 0, y >= 0
+
+// An elevation is none where it's missing.
+pub data Terrain { rows: List<List<Int?>> }
+
+pub fn Point.spot(self) -> Spot { Spot { x: @column, y: @row, scale: 1 } }
+
+pub fn Terrain.has(self, point: Point) -> Bool {
+  point.row < @rows.size and point.column < @rows[point.row].size
+}
+
+// Returns none if the elevation is missing, or lies off the grid.
+pub fn Terrain.elevation(self, column: Int, row: Int) -> Int? {
+  elevations = try @rows.get(row)
+  try elevations.get(column)
+}
+
+// Returns the ground's elevation times `spot.scale`, or none if it depends on a missing elevation.
+pub fn Terrain.ground_at(self, spot: Spot) -> i128? {
+  (column, row) = (spot.x / spot.scale, spot.y / spot.scale)
+  (right, down) = (spot.x % spot.scale, spot.y % spot.scale)
+
+  top_left = try @share(column, row, spot.scale - max(right, down))
+  bottom_right = try @share(column + 1, row + 1, min(right, down))
+  third_corner = if right >= down {
+    try @share(column + 1, row, right - down)
+  } else {
+    try @share(column, row + 1, down - right)
+  }
+
+  top_left + bottom_right + third_corner
+}
+
+// Returns what one corner adds to the ground at a spot. A corner with no weight may be missing.
+fn Terrain.share(self, column: Int, row: Int, weight: Int) -> i128? {
+  if weight == 0 { return 0 }
+  i128(try @elevation(column, row)) * weight
+}
