@@ -1,0 +1,56 @@
+// Finds where a straight line between two grid points crosses the triangles' edges. The ground is
+// straight from one crossing to the next, so those are the only places that need a test.
+import ./terrain { Point, Scale, Spot }
+
+// A part of the way along a line, strictly between its ends.
+pub data Fraction { done: Int, whole: Scale } where 0 < done < whole
+
+pub data Line { start: Point, end: Point }
+
+pub fn Line.spot_at(self, fraction: Fraction) -> Spot {
+  left = fraction.whole - fraction.done
+  Spot {
+    x: @start.column * left + @end.column * fraction.done,
+    y: @start.row * left + @end.row * fraction.done,
+    scale: fraction.whole,
+  }
+}
+
+// Returns the crossings in order from the start. Edges meet at a grid point, so a line through one
+// has that crossing more than once.
+pub fn Line.crossings(self) -> List<Fraction> {
+  if @start == @end { return [] }
+
+  // The edges lie on three sets of parallel lines, and each set cuts this line into equal pieces.
+  (right, down) = (@end.column - @start.column, @end.row - @start.row)
+  (columns, rows, diagonals) = (right.abs(), down.abs(), (right - down).abs())
+
+  // A line between neighbors runs along one edge and crosses none. It can still graze that edge.
+  if columns <= 1 and rows <= 1 and diagonals <= 1 { return [Fraction { done: 1, whole: 2 }] }
+
+  merged(merged(cuts(columns), cuts(rows)), cuts(diagonals))
+}
+
+fn cuts(pieces: Int) -> List<Fraction> {
+  var fractions = List<Fraction>()
+  for done in 1..pieces { fractions.push(Fraction { done, whole: pieces }) }
+  fractions
+}
+
+fn Fraction.is_before(self, other: Fraction) -> Bool { @done * other.whole < other.done * @whole }
+
+// Merges two lists that are each in order.
+fn merged(first: [Fraction], second: [Fraction]) -> List<Fraction> {
+  var fractions = List<Fraction>(), taken = 0
+  for fraction in first {
+    while taken < second.size and second[taken].is_before(fraction) {
+      fractions.push(second[taken])
+      taken += 1
+    }
+
+    fractions.push(fraction)
+  }
+
+  fractions.extend(second[taken..])
+  fractions
+}
