@@ -1,0 +1,65 @@
+// Decides whether a camera at the start of a line sees the ground at its end.
+import ./crossings { Fraction, Line }
+import ./terrain { Spot, Terrain }
+
+pub type Height = Int where it >= 0, "can't be negative"
+
+// An unbroken stretch of ground that reaches the sight line. Its crest is the spot that's hardest
+// to see over, and `ground` is the elevation there times `crest.scale`.
+pub data Ridge { crest: Spot, ground: i128, camera_height: i128 }
+
+// A gap is the first spot found where the ground is missing. Anything could stand there, so a line
+// with a gap has no height that's known to work.
+pub type Verdict =
+  | visible
+  | blocked(camera_height: i128, ridges: List<Ridge>)
+  | blocked_with_gap(lower_bound: i128, ridges: List<Ridge>, gap: Spot)
+  | unknown(gap: Spot)
+
+pub fn look(terrain: Terrain, line: Line, tripod: Height) -> Verdict {
+  base =
+    terrain.elevation(line.start.column, line.start.row) else return :unknown(line.start.spot())
+  summit = terrain.elevation(line.end.column, line.end.row) else return :unknown(line.end.spot())
+
+  var camera_height: i128 = tripod, gap: Spot? = none
+  var ridges = List<Ridge>(), is_on_ridge = false
+  for fraction in line.crossings() {
+    spot = line.spot_at(fraction)
+    ground = terrain.ground_at(spot) else {
+      if gap is none { gap = spot }
+      is_on_ridge = false
+      continue
+    }
+
+    needed = height_to_clear(ground, fraction, base, summit)
+    if needed > tripod {
+      add_crest(edit ridges, Ridge { crest: spot, ground, camera_height: needed }, is_on_ridge)
+    }
+
+    is_on_ridge = needed > tripod
+    camera_height = max(camera_height, needed)
+  }
+
+  is_blocked = camera_height > tripod
+  if gap is some(spot) {
+    if is_blocked { :blocked_with_gap(camera_height, ridges, spot) } else { :unknown(spot) }
+  } else {
+    if is_blocked { :blocked(camera_height, ridges) } else { :visible }
+  }
+}
+
+// Returns the smallest whole camera height whose sight line passes strictly above the ground at
+// `fraction` of the way. `ground` is the elevation there times `fraction.whole`.
+fn height_to_clear(ground: i128, fraction: Fraction, base: Int, summit: Int) -> i128 {
+  grazing = (ground - i128(summit) * fraction.done).floor_div(fraction.whole - fraction.done)
+  grazing + 1 - base
+}
+
+// Starts a new ridge, or else moves the last one's crest if this spot is harder to see over.
+fn add_crest(edit ridges: List<Ridge>, ridge: Ridge, continues_last: Bool) {
+  if not continues_last {
+    ridges.push(ridge)
+  } else if ridge.camera_height > ridges[ridges.size - 1].camera_height {
+    ridges[ridges.size - 1] = ridge
+  }
+}

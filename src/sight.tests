@@ -1,0 +1,70 @@
+import ./terrain { Point }
+
+// Looks from the top left of a grid to its bottom right.
+fn across(rows: List<List<Int?>>, tripod: Height) -> Verdict {
+  end = Point { column: rows[0].size - 1, row: rows.size - 1 }
+  look(Terrain { rows }, Line { start: Point { column: 0, row: 0 }, end }, tripod)
+}
+
+// Returns each ridge's column and camera height.
+fn crests(ridges: [Ridge]) -> List<(Int, i128)> {
+  ridges.map(ridge => (ridge.crest.x / ridge.crest.scale, ridge.camera_height))
+}
+
+test "a line that clears the ground is visible" { expect across([[0, 5, 10]], 1) == :visible }
+
+test "grazing counts as blocked" {
+  expect across([[0, 6, 10]], 2) is :blocked(3, _)
+  expect across([[0, 6, 10]], 3) == :visible
+}
+
+test "a camera on the ground grazes the edge to its neighbor" {
+  expect across([[0, 10]], 0) is :blocked(1, _)
+  expect across([[0, 10]], 1) == :visible
+  expect across([[0, -1, 10]], 0) == :visible
+}
+
+test "a summit is visible from itself" { expect across([[7]], each(0, 2)) == :visible }
+
+test "a diagonal can block a line that touches no other edge" {
+  terrain = Terrain { rows: [[10, 0], [0, 10]] }
+  line = Line { start: Point { column: 0, row: 1 }, end: Point { column: 1, row: 0 } }
+  crest = Spot { x: 1, y: 1, scale: 2 }
+  expect look(terrain, line, 2) == :blocked(21, [Ridge { crest, ground: 20, camera_height: 21 }])
+  expect across([[0, 10], [10, 0]], 1) == :visible
+}
+
+test "heights round the right way below sea level" {
+  expect across([[-10, -5, -9, -2]], 1) is :blocked(4, _)
+}
+
+test "each ridge is listed once, by the spot that's hardest to see over" {
+  :blocked(height, ridges) = across([[0, 10, 12, 9, 0, 11, 0, 0, 0]], 2) else panic("it's blocked")
+  expect height == 30
+  expect crests(ridges) == [(2, 17), (5, 30)]
+}
+
+test "a missing elevation at either end or between them is unknown" {
+  expect across([[none, 0, 9]], 50) == :unknown(Spot { x: 0, y: 0, scale: 1 })
+  expect across([[0, none, 9]], 50) == :unknown(Spot { x: 2, y: 0, scale: 2 })
+  expect across([[0, 0, none]], 50) == :unknown(Spot { x: 2, y: 0, scale: 1 })
+  expect across([[none]], 50) is :unknown(_)
+}
+
+test "a missing corner counts only if the line enters its triangle" {
+  expect across([[0, none], [none, 9]], 1) == :visible
+  expect across([[0, none, 0], [0, 0, 9]], 1) is :unknown(_)
+  expect across([[0, 0, none], [none, 0, 9]], 1) == :visible
+}
+
+test "a known ridge blocks a line that has a gap, and the gap ends the ridge" {
+  :blocked_with_gap(height, ridges, _) = across([[0, 9, none, 9, 0]], 1) else panic("it has a gap")
+  expect height == 37
+  expect crests(ridges) == [(1, 13), (3, 37)]
+}
+
+test "the most extreme elevations are exact" {
+  (low, high) = (Int.min_value(), Int.max_value())
+  expect across([[low, high, low]], high) is :blocked(height, _)
+    and "{height}" == "36893488147419103231"
+}
