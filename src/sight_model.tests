@@ -1,0 +1,124 @@
+// Compares `look` with a slow model, which intersects the line with every edge in the grid and
+// finds a height by trying each in turn. It shares no code with the program.
+import random
+import ./crossings { Line }
+import ./sight
+import ./terrain { Point, Terrain }
+
+type Pair = (Int, Int)
+type Side = Int where 1 <= it <= 6
+type Tripod = Int where 0 <= it <= 3
+
+// The line meets an edge at `done / whole` of its way, where the ground is `ground / whole`.
+data Meeting { done: Int, whole: Int, ground: Int? }
+
+fn cross(a: Pair, b: Pair) -> Int { a.0 * b.1 - a.1 * b.0 }
+
+fn meetings(rows: [List<Int?>], start: Pair, end: Pair) -> List<Meeting> {
+  way = (end.0 - start.0, end.1 - start.1)
+  var found = List<Meeting>()
+  for y, row in rows {
+    for x, near in row {
+      for edge in [(1, 0), (0, 1), (1, 1)] {
+        if x + edge.0 == row.size or y + edge.1 == rows.size { continue }
+        far = rows[y + edge.1][x + edge.0]
+        offset = (x - start.0, y - start.1)
+        (whole, sign) = (cross(way, edge).abs(), cross(way, edge).sign())
+        (done, along) = (sign * cross(offset, edge), sign * cross(offset, way))
+
+        // A line that runs along an edge meets it at the edge's ends.
+        if whole == 0 and cross(offset, way) == 0 {
+          length = way.0 * way.0 + way.1 * way.1
+          reach = offset.0 * way.0 + offset.1 * way.1
+          found.push(Meeting { done: reach, whole: length, ground: near.map(z => z * length) })
+        } else if whole > 0 and 0 <= along <= whole {
+          found.push(Meeting { done, whole, ground: blend(near, whole - along, far, along) })
+        }
+      }
+    }
+  }
+
+  found.filter(meeting => 0 < meeting.done < meeting.whole)
+}
+
+fn blend(near: Int?, near_weight: Int, far: Int?, far_weight: Int) -> Int? {
+  near_part = if near_weight == 0 { 0 } else { near_weight * (try near) }
+  far_part = if far_weight == 0 { 0 } else { far_weight * (try far) }
+  near_part + far_part
+}
+
+fn model(rows: [List<Int?>], start: Pair, end: Pair, tripod: Int) -> Text {
+  base = rows[start.1][start.0] else return "unknown"
+  summit = rows[end.1][end.0] else return "unknown"
+  all = meetings(rows, start, end)
+
+  // With nothing in between, only a camera on the ground touches it.
+  var height = if all.is_empty() and start != end { max(tripod, 1) } else { tripod }
+  while all.any(
+    at => at.ground is some(ground)
+      and (base + height) * (at.whole - at.done) + summit * at.done <= ground
+  ) {
+    height += 1
+  }
+
+  if all.any(at => at.ground is none) {
+    if height == tripod { "unknown" } else { "needs at least {height}" }
+  } else {
+    if height == tripod { "visible" } else { "needs {height}" }
+  }
+}
+
+fn summary(verdict: sight.Verdict) -> Text {
+  match verdict {
+    :visible => "visible"
+    :blocked(height, _) => "needs {height}"
+    :blocked_with_gap(height, _, _) => "needs at least {height}"
+    :unknown(_) => "unknown"
+  }
+}
+
+// The elevations are close together, so that many lines graze.
+fn random_terrain(seed: u64, columns: Side, rows: Side, has_gaps: Bool) -> Terrain {
+  var rng = random.new(seed), terrain = Terrain { rows: List.filled(rows, []) }
+  for edit row in terrain.rows {
+    for _ in 0..columns {
+      row.push(if has_gaps and rng.below(8) == 0 { none } else { rng.below(7) - 3 })
+    }
+  }
+
+  terrain
+}
+
+fn all_lines(columns: Side, rows: Side) -> List<Line> {
+  points = List.filled_by(columns * rows, i => Point { column: i % columns, row: i / columns })
+  points.flat_map(start => points.map(end => Line { start, end }))
+}
+
+test "every line in a grid agrees with the model" (
+  seed: u64,
+  columns: Side,
+  rows: Side,
+  has_gaps: Bool,
+  tripod: Tripod,
+) {
+  terrain = random_terrain(seed, columns, rows, has_gaps)
+  for line in all_lines(columns, rows) {
+    start = (line.start.column, line.start.row)
+    end = (line.end.column, line.end.row)
+    expect summary(sight.look(terrain, line, tripod)) == model(terrain.rows, start, end, tripod)
+  }
+}
+
+test "whatever stands in a gap, what I was told stays true" (seed: u64, filling: i16) {
+  terrain = random_terrain(seed, 5, 5, true)
+  filled = Terrain { rows: terrain.rows.map(row => row.map(z => some(z else Int(filling)))) }
+  for line in all_lines(5, 5) {
+    verdict = sight.look(terrain, line, 1)
+    truth = sight.look(filled, line, 1)
+    match verdict {
+      :visible | :blocked(_, _) => expect truth == verdict
+      :blocked_with_gap(bound, _, _) => expect truth is :blocked(height, _) and height >= bound
+      :unknown(_) => {}
+    }
+  }
+}
