@@ -1,0 +1,54 @@
+// Reads a grid of elevations: one row on each line, after an optional ESRI ASCII grid header.
+import ./input { InputLine, Mistake }
+import ./terrain { Terrain }
+
+// ESRI's default mark for a missing elevation also applies without a header. Read as an elevation,
+// it would be a pit that every sight line clears.
+type Header { columns: Int? = none, rows: Int? = none, missing_mark: Int = -9999 }
+
+pub fn parse(text: Str) -> Terrain {
+  var header = Header {}, rows = List<List<Int?>>()
+  for line in input.content_lines(text) {
+    if rows.is_empty() and header.accept(line) { continue }
+
+    row = parse_row(line, header.missing_mark)
+    columns = header.columns else rows.first()?.size else row.size
+    if row.size != columns {
+      fail line.mistake(
+        "expected {columns.with_noun("elevation", "elevations")}, but found {row.size}"
+      )
+    }
+
+    rows.push(row)
+  }
+
+  if rows.is_empty() { fail Mistake { message: "there are no elevations" } }
+  if header.rows is some(count) and count != rows.size {
+    fail Mistake { message: "expected {count.with_noun("row", "rows")}, but found {rows.size}" }
+  }
+
+  Terrain { rows }
+}
+
+// Returns false if the line isn't part of a header.
+fn Header.accept(edit self, line: InputLine) -> Bool {
+  [key, value] = line.text.words().list() else return false
+  match key.lower_ascii() {
+    "ncols" => @columns = line.whole_number(value)
+    "nrows" => @rows = line.whole_number(value)
+    "nodata_value" => @missing_mark = line.whole_number(value)
+    // Moving or stretching the grid doesn't change what can be seen.
+    "xllcorner" | "xllcenter" | "yllcorner" | "yllcenter" | "cellsize" | "dx" | "dy" => {}
+    else => return false
+  }
+
+  true
+}
+
+fn parse_row(line: InputLine, missing_mark: Int) -> List<Int?> {
+  line.text.words().map(word => {
+    if word == "?" { return none }
+    elevation = line.whole_number(word)
+    if elevation == missing_mark { none } else { some(elevation) }
+  })
+}

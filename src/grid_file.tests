@@ -1,0 +1,35 @@
+fn mistake_in(text: Str) -> Text {
+  _ = parse(text) catch e { return "{e.line_number else 0}: {e.message}" }
+  "accepted"
+}
+
+test "a plain grid may have comments, blank lines, tabs, CR LF and a byte-order mark" {
+  expect parse("\u{feff}# Hills\r\n 1\t-2  3\r\n\r\n4 ? 6").rows == [[1, -2, 3], [4, none, 6]]
+}
+
+test "an ESRI header can choose the mark for a missing elevation" {
+  header = "ncols 2\nnrows 2\nxllcorner 7.5\nyllcorner -4.25\ncellsize 30\nNODATA_value -32768\n"
+  expect parse(header + "1 -32768\n-9999 4\n").rows == [[1, none], [-9999, 4]]
+}
+
+test "-9999 is missing unless the header names another mark" {
+  expect parse(each("1 -9999", "ncols 2\n1 -9999")).rows == [[1, none]]
+}
+
+test "a grid that's ragged or cut short is refused" {
+  expect mistake_in("1 2\n\n3") == "3: expected 2 elevations, but found 1"
+  expect mistake_in("ncols 3\n1 2") == "2: expected 3 elevations, but found 2"
+  expect mistake_in("nrows 3\n1 2\n3 4") == "0: expected 3 rows, but found 2"
+  expect mistake_in(each("", "# Nothing\n", "ncols 2\n")) == "0: there are no elevations"
+}
+
+test "anything but a whole number is refused" {
+  word = each("1.5", "x", "1,2", "9223372036854775808")
+  expect mistake_in("1 {word}") == "1: expected a whole number, but found \"{word}\""
+  expect mistake_in("nodata_value {word}\n1") == "1: expected a whole number, but found \"{word}\""
+}
+
+test "a header line can't come after a row, which it would have changed" {
+  expect mistake_in("1 2\nnodata_value 2")
+    == "2: expected a whole number, but found \"nodata_value\""
+}

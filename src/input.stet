@@ -1,0 +1,25 @@
+// What the input files have in common: comments, blank lines, and how a mistake is reported.
+
+// A mistake in a file. It has no line number if it's about the whole file.
+pub data Mistake { line_number: Int? = none, message: Text }
+
+pub data InputLine { number: Int, text: Str }
+
+// Returns the lines that aren't blank or comments, trimmed.
+pub fn content_lines(text: Str) -> List<InputLine> {
+  var lines = List<InputLine>()
+  for index, line in text.trim_prefix("\u{feff}").lines() {
+    if line.is_blank() or line.trim().starts_with("#") { continue }
+    lines.push(InputLine { number: index + 1, text: line.trim() })
+  }
+
+  lines
+}
+
+pub fn InputLine.mistake(self, message: Str) -> Mistake {
+  Mistake { line_number: @number, message }
+}
+
+pub fn InputLine.whole_number(self, word: Str) -> Int {
+  word.to_int() else fail @mistake("expected a whole number, but found \"{word.first_bytes(40)}\"")
+}
