@@ -15,8 +15,9 @@ pub data Terrain { rows: List<List<Int?>> }
 
 pub fn Point.spot(self) -> Spot { Spot { x: @column, y: @row, scale: 1 } }
 
-pub fn Terrain.has(self, point: Point) -> Bool {
-  point.row < @rows.size and point.column < @rows[point.row].size
+// Returns none if that's off the grid.
+pub fn Terrain.point_at(self, column: Int, row: Int) -> Point? {
+  if 0 <= row < @rows.size and 0 <= column < @rows[row].size { Point { column, row } } else { none }
 }
 
 // Returns none if the elevation is missing, or lies off the grid.

@@ -24,6 +24,7 @@ test "a missing corner hides just the ground that depends on it" {
 
 test "there's no ground off the grid" {
   expect square(20).ground_at(each(quarters(5, 0), quarters(0, 5))) is none
-  expect square(20).has(Point { column: 1, row: 1 })
-  expect not square(20).has(each(Point { column: 2, row: 1 }, Point { column: 1, row: 2 }))
+  expect square(20).point_at(1, 1) == Point { column: 1, row: 1 }
+  expect square(20).point_at(each(-1, 2), 1) is none
+  expect square(20).point_at(1, each(-1, 2)) is none
 }
