@@ -1,5 +1,6 @@
 // The ground: a grid of elevations, with each square split into two flat triangles by the diagonal
 // from its top left corner to its bottom right one.
+import ./surface
 
 // A grid point. Both numbers count from 0, at the top left.
 pub data Point { column: Size, row: Size }
@@ -22,12 +23,18 @@ pub fn Terrain.point_at(self, column: Int, row: Int) -> Point? {
 
 // Returns none if the elevation is missing, or lies off the grid.
 pub fn Terrain.elevation(self, column: Int, row: Int) -> Int? {
+  claim (result is not none) == surface.is_known(self, column, row)
+  claim if result is some(elevation) { elevation == surface.level(self, column, row) }
+
   elevations = try @rows.get(row)
   try elevations.get(column)
 }
 
 // Returns the ground's elevation times `spot.scale`, or none if it depends on a missing elevation.
 pub fn Terrain.ground_at(self, spot: Spot) -> i128? {
+  claim (result is not none) == surface.has_ground(self, spot.x, spot.y, spot.scale)
+  claim if result is some(ground) { ground == surface.ground(self, spot.x, spot.y, spot.scale) }
+
   (column, row) = (spot.x / spot.scale, spot.y / spot.scale)
   (right, down) = (spot.x % spot.scale, spot.y % spot.scale)
 
