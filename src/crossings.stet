@@ -16,6 +16,16 @@ pub fn Line.spot_at(self, fraction: Fraction) -> Spot {
   }
 }
 
+// Whether the line is tested at each cut that divides it into this many equal pieces.
+pub spec fn Line.is_cut_into(self, pieces: Int) -> Bool {
+  (right, down) = (@end.column - @start.column, @end.row - @start.row)
+  longest = max(max(right.abs(), down.abs()), (right - down).abs())
+  pieces == right.abs()
+    or pieces == down.abs()
+    or pieces == (right - down).abs()
+    or (longest == 1 and pieces == 2)
+}
+
 // Returns the crossings in order from the start. Edges meet at a grid point, so a line through one
 // has that crossing more than once.
 pub fn Line.crossings(self) -> List<Fraction> {

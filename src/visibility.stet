@@ -1,0 +1,94 @@
+// Defines what it means to see a summit, for the claims. It speaks of every rational fraction of
+// the way along a line, and not just of the crossings that the code tests. None of this runs.
+import ./crossings { Line }
+import ./surface
+import ./terrain { Terrain }
+
+part proofs/visibility
+
+// The fraction `done / whole` of the way along a line. Its numbers have no limit.
+pub spec data Part { done: Int, whole: Int }
+
+pub spec fn Part.is_between_ends(self) -> Bool { 0 < @done < @whole }
+
+// The value here, times `whole`, of anything that changes evenly from `start` to `end`.
+pub spec fn Part.blend(self, start: Int, end: Int) -> Int { start * (@whole - @done) + end * @done }
+
+pub spec fn Part.x(self, line: Line) -> Int { @blend(line.start.column, line.end.column) }
+pub spec fn Part.y(self, line: Line) -> Int { @blend(line.start.row, line.end.row) }
+
+pub spec fn Part.has_ground(self, terrain: Terrain, line: Line) -> Bool {
+  surface.has_ground(terrain, @x(line), @y(line), @whole)
+}
+
+// How far the sight line from a camera at `height` passes above the ground here, times `whole`.
+pub spec fn Part.clearance(self, terrain: Terrain, line: Line, height: Int) -> Int {
+  camera = surface.level(terrain, line.start.column, line.start.row) + height
+  summit = surface.level(terrain, line.end.column, line.end.row)
+  @blend(camera, summit) - surface.ground(terrain, @x(line), @y(line), @whole)
+}
+
+pub spec fn Part.blocks(self, terrain: Terrain, line: Line, height: Int) -> Bool {
+  @has_ground(terrain, line) and @clearance(terrain, line, height) <= 0
+}
+
+pub spec fn has_ends(terrain: Terrain, line: Line) -> Bool {
+  surface.is_known(terrain, line.start.column, line.start.row)
+    and surface.is_known(terrain, line.end.column, line.end.row)
+}
+
+// No elevation along the line is missing.
+pub spec fn is_mapped(terrain: Terrain, line: Line) -> Bool {
+  has_ends(terrain, line)
+    and (line.start == line.end or every part: Part {
+      if part.is_between_ends() { part.has_ground(terrain, line) }
+    })
+}
+
+// Somewhere between its ends, the sight line touches or enters ground that's known.
+pub spec fn is_obstructed(terrain: Terrain, line: Line, height: Int) -> Bool {
+  has_ends(terrain, line) and line.start != line.end and any part: Part {
+    part.is_between_ends() and part.blocks(terrain, line, height)
+  }
+}
+
+pub spec fn is_in_view(terrain: Terrain, line: Line, height: Int) -> Bool {
+  is_mapped(terrain, line) and not is_obstructed(terrain, line, height)
+}
+
+// The line crosses an edge here, or else it crosses none and this is its middle.
+pub spec fn Part.is_crossing(self, line: Line) -> Bool {
+  @is_between_ends() and line.is_cut_into(@whole)
+}
+
+// Testing the crossings tells all that there is to know about a line.
+pub proof fn crossings_suffice(terrain: Terrain, line: Line, height: Int) {
+  require has_ends(terrain, line), line.start != line.end, height >= 0
+  claim is_mapped(terrain, line) == every part: Part {
+    if part.is_crossing(line) { part.has_ground(terrain, line) }
+  }
+
+  claim is_obstructed(terrain, line, height) == any part: Part {
+    part.is_crossing(line) and part.blocks(terrain, line, height)
+  }
+
+  if every part: Part {
+    if part.is_crossing(line) { part.has_ground(terrain, line) }
+  } {
+    prove every part: Part {
+      if part.is_between_ends() { part.has_ground(terrain, line) }
+    } by {
+      follows_crossings(terrain, line, height, part)
+    }
+  }
+
+  if every part: Part {
+    if part.is_crossing(line) { not part.blocks(terrain, line, height) }
+  } {
+    prove every part: Part {
+      if part.is_between_ends() { not part.blocks(terrain, line, height) }
+    } by {
+      follows_crossings(terrain, line, height, part)
+    }
+  }
+}
