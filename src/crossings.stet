@@ -29,6 +29,8 @@ pub spec fn Line.is_cut_into(self, pieces: Int) -> Bool {
 // Returns the crossings in order from the start. Edges meet at a grid point, so a line through one
 // has that crossing more than once.
 pub fn Line.crossings(self) -> List<Fraction> {
+  claim every fraction: Fraction { result.has(fraction) == @is_cut_into(fraction.whole) }
+
   if @start == @end { return [] }
 
   // The edges lie on three sets of parallel lines, and each set cuts this line into equal pieces.
@@ -42,8 +44,17 @@ pub fn Line.crossings(self) -> List<Fraction> {
 }
 
 fn cuts(pieces: Int) -> List<Fraction> {
+  claim every fraction: Fraction { result.has(fraction) == (fraction.whole == pieces) }
+
   var fractions = List<Fraction>()
-  for done in 1..pieces { fractions.push(Fraction { done, whole: pieces }) }
+  for done in 1..pieces {
+    invariant every each: Fraction {
+      fractions.has(each) == (each.whole == pieces and each.done < done)
+    }
+
+    fractions.push(Fraction { done, whole: pieces })
+  }
+
   fractions
 }
 
@@ -51,9 +62,21 @@ fn Fraction.is_before(self, other: Fraction) -> Bool { @done * other.whole < oth
 
 // Merges two lists that are each in order.
 fn merged(first: [Fraction], second: [Fraction]) -> List<Fraction> {
+  claim every fraction: Fraction {
+    result.has(fraction) == (first.has(fraction) or second.has(fraction))
+  }
+
   var fractions = List<Fraction>(), taken = 0
-  for fraction in first {
+  for at, fraction in first {
+    invariant every each: Fraction {
+      fractions.has(each) == (first[..at].has(each) or second[..taken].has(each))
+    }
+
     while taken < second.size and second[taken].is_before(fraction) {
+      invariant every each: Fraction {
+        fractions.has(each) == (first[..at].has(each) or second[..taken].has(each))
+      }
+
       fractions.push(second[taken])
       taken += 1
     }

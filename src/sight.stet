@@ -1,6 +1,9 @@
 // Decides whether a camera at the start of a line sees the ground at its end.
 import ./crossings { Fraction, Line }
 import ./terrain { Spot, Terrain }
+import ./visibility { Part, is_in_view, is_mapped, is_obstructed }
+
+part proofs/sight
 
 pub type Height = Int where it >= 0, "can't be negative"
 
@@ -17,14 +20,42 @@ pub type Verdict =
   | unknown(gap: Spot)
 
 pub fn look(terrain: Terrain, line: Line, tripod: Height) -> Verdict {
+  claim (result is :visible) == is_in_view(terrain, line, tripod)
+  claim (result is :visible | :blocked(_, _)) == is_mapped(terrain, line)
+  claim (result is :blocked(_, _) | :blocked_with_gap(_, _, _))
+    == is_obstructed(terrain, line, tripod)
+
+  // The suggested height works, as does any above it, and none below it does.
+  claim if result is :blocked(suggested, _) {
+    every height: i128 {
+      if height >= 0 { is_in_view(terrain, line, height) == (height >= suggested) }
+    }
+  }
+
+  // Below the bound, ground that's known is in the way.
+  claim if result is :blocked_with_gap(bound, _, _) {
+    every height: i128 {
+      if height >= 0 { is_obstructed(terrain, line, height) == (height < bound) }
+    }
+  }
+
   base =
     terrain.elevation(line.start.column, line.start.row) else return :unknown(line.start.spot())
   summit = terrain.elevation(line.end.column, line.end.row) else return :unknown(line.end.spot())
 
   var camera_height: i128 = tripod, gap: Spot? = none
   var ridges = List<Ridge>(), is_on_ridge = false
-  for fraction in line.crossings() {
+  crossings = line.crossings()
+  for at, fraction in crossings {
+    invariant (gap is none)
+      == every each in crossings[..at] { part_of(each).has_ground(terrain, line) }
+    invariant camera_height >= tripod
+    invariant every each in crossings[..at] { least_height(terrain, line, each) <= camera_height }
+    invariant camera_height == tripod
+      or any each in crossings[..at] { least_height(terrain, line, each) == camera_height }
+
     spot = line.spot_at(fraction)
+    prove spot.x == part_of(fraction).x(line) and spot.y == part_of(fraction).y(line)
     ground = terrain.ground_at(spot) else {
       if gap is none { gap = spot }
       is_on_ridge = false
@@ -32,12 +63,22 @@ pub fn look(terrain: Terrain, line: Line, tripod: Height) -> Verdict {
     }
 
     needed = height_to_clear(ground, fraction, base, summit)
+    prove max(needed, 0) == least_height(terrain, line, fraction)
     if needed > tripod {
       add_crest(edit ridges, Ridge { crest: spot, ground, camera_height: needed }, is_on_ridge)
     }
 
     is_on_ridge = needed > tripod
     camera_height = max(camera_height, needed)
+  }
+
+  proof gaps_decide(terrain, line, crossings)
+  prove every height: i128 {
+    if height >= tripod or (height >= 0 and camera_height > tripod) {
+      is_obstructed(terrain, line, height) == (height < camera_height)
+    }
+  } by {
+    heights_decide(terrain, line, crossings, height)
   }
 
   is_blocked = camera_height > tripod

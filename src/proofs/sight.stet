@@ -1,0 +1,87 @@
+// Connects the list of crossings that `look` tests with the definition of visibility.
+part of sight
+
+import ../surface
+
+spec fn part_of(fraction: Fraction) -> Part { Part { done: fraction.done, whole: fraction.whole } }
+
+// The smallest height at which the ground here doesn't block the view. Missing ground never does.
+spec fn least_height(terrain: Terrain, line: Line, fraction: Fraction) -> Int {
+  part = part_of(fraction)
+  if not part.has_ground(terrain, line) { return 0 }
+  base = surface.level(terrain, line.start.column, line.start.row)
+  summit = surface.level(terrain, line.end.column, line.end.row)
+  ground = surface.ground(terrain, part.x(line), part.y(line), part.whole)
+  max((ground - summit * part.done).floor_div(part.whole - part.done) + 1 - base, 0)
+}
+
+proof fn least_height_is_least(terrain: Terrain, line: Line, fraction: Fraction, height: Int) {
+  require height >= 0
+  claim part_of(fraction).blocks(terrain, line, height)
+    == (height < least_height(terrain, line, fraction))
+
+  part = part_of(fraction)
+  base = surface.level(terrain, line.start.column, line.start.row)
+  summit = surface.level(terrain, line.end.column, line.end.row)
+  ground = surface.ground(terrain, part.x(line), part.y(line), part.whole)
+  floor_bound(ground - summit * part.done, part.whole - part.done, base + height)
+}
+
+proof fn floor_bound(n: Int, divisor: Int, limit: Int) {
+  require divisor > 0
+  claim (n.floor_div(divisor) < limit) == (n < limit * divisor)
+
+  scaling_keeps_order(n.floor_div(divisor), limit, divisor)
+}
+
+spec fn lists_crossings(line: Line, crossings: [Fraction]) -> Bool {
+  every fraction: Fraction { crossings.has(fraction) == line.is_cut_into(fraction.whole) }
+}
+
+proof fn is_listed(line: Line, crossings: [Fraction], part: Part) {
+  require lists_crossings(line, crossings), part.is_crossing(line)
+  claim any fraction in crossings { part_of(fraction) == part }
+
+  prove crossings.has(Fraction { done: part.done, whole: part.whole })
+}
+
+proof fn gaps_decide(terrain: Terrain, line: Line, crossings: [Fraction]) {
+  require visibility.has_ends(terrain, line), lists_crossings(line, crossings)
+  claim is_mapped(terrain, line)
+    == every fraction in crossings { part_of(fraction).has_ground(terrain, line) }
+
+  prove every fraction in crossings { part_of(fraction).is_crossing(line) }
+  prove every part: Part {
+    if part.is_crossing(line) {
+      any fraction in crossings { part_of(fraction) == part }
+    }
+  } by {
+    is_listed(line, crossings, part)
+  }
+
+  if line.start != line.end { visibility.crossings_suffice(terrain, line, 0) }
+}
+
+proof fn heights_decide(terrain: Terrain, line: Line, crossings: [Fraction], height: Int) {
+  require visibility.has_ends(terrain, line), lists_crossings(line, crossings), height >= 0
+  claim is_obstructed(terrain, line, height)
+    == any fraction in crossings { height < least_height(terrain, line, fraction) }
+
+  prove every fraction in crossings { part_of(fraction).is_crossing(line) }
+  prove every part: Part {
+    if part.is_crossing(line) {
+      any fraction in crossings { part_of(fraction) == part }
+    }
+  } by {
+    is_listed(line, crossings, part)
+  }
+
+  prove every fraction in crossings {
+    part_of(fraction).blocks(terrain, line, height)
+      == (height < least_height(terrain, line, fraction))
+  } by {
+    least_height_is_least(terrain, line, fraction, height)
+  }
+
+  if line.start != line.end { visibility.crossings_suffice(terrain, line, height) }
+}
