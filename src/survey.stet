@@ -3,6 +3,7 @@ import ./crossings { Line }
 import ./places { Place }
 import ./sight { Height, Verdict }
 import ./terrain { Terrain }
+import ./visibility { is_in_view }
 
 // A trail point, with a verdict for each summit in turn.
 pub data Viewpoint { place: Place, verdicts: List<Verdict> }
@@ -11,6 +12,12 @@ pub data Viewpoint { place: Place, verdicts: List<Verdict> }
 pub data Combination { in_view: List<Bool>, viewpoints: List<Viewpoint> }
 
 pub fn viewpoint(terrain: Terrain, place: Place, summits: [Place], tripod: Height) -> Viewpoint {
+  claim result.place == place and result.verdicts.size == summits.size
+  claim every index, summit in summits {
+    result.in_view()[index]
+      == is_in_view(terrain, Line { start: place.point, end: summit.point }, tripod)
+  }
+
   verdicts = summits.map(summit => {
     sight.look(terrain, Line { start: place.point, end: summit.point }, tripod)
   })
@@ -22,9 +29,27 @@ fn Viewpoint.in_view(self) -> List<Bool> { @verdicts.map(verdict => verdict is :
 
 // Those with the most summits come first. Ties, and the viewpoints in each, are in trail order.
 pub fn combinations(viewpoints: [Viewpoint]) -> List<Combination> {
-  var found = viewpoints
-    .group_by(viewpoint => viewpoint.in_view())
-    .map((in_view, group) => Combination { in_view, viewpoints: group })
+  // Each combination has just the viewpoints that see exactly its summits, and none is left out.
+  claim every combination in result {
+    combination.viewpoints
+      == viewpoints.filter(viewpoint => viewpoint.in_view() == combination.in_view)
+  }
+
+  claim every viewpoint in viewpoints {
+    result.count(combination => combination.in_view == viewpoint.in_view()) == 1
+  }
+
+  groups = viewpoints.group_by(viewpoint => viewpoint.in_view())
+  prove every in_view, group in groups {
+    group == viewpoints.filter(viewpoint => viewpoint.in_view() == in_view)
+  }
+
+  var found = groups.map((in_view, group) => Combination { in_view, viewpoints: group })
+  prove every combination in found {
+    combination.viewpoints
+      == viewpoints.filter(viewpoint => viewpoint.in_view() == combination.in_view)
+  }
+
   found.sort_by(combination => -combination.in_view.count(is_visible => is_visible))
   found
 }
