@@ -19,7 +19,8 @@ test "grazing counts as blocked" {
 }
 
 test "a camera on the ground grazes the edge to its neighbor" {
-  expect across([[0, 10]], 0) is :blocked(1, _)
+  crest = Spot { x: 1, y: 0, scale: 2 }
+  expect across([[0, 10]], 0) == :blocked(1, [Ridge { crest, ground: 10, camera_height: 1 }])
   expect across([[0, 10]], 1) == :visible
   expect across([[0, -1, 10]], 0) == :visible
 }

@@ -47,6 +47,10 @@ fn blend(near: Int?, near_weight: Int, far: Int?, far_weight: Int) -> Int? {
   near_part + far_part
 }
 
+fn Meeting.blocks(self, camera: Int, summit: Int) -> Bool {
+  @ground is some(ground) and camera * (@whole - @done) + summit * @done <= ground
+}
+
 fn model(rows: [List<Int?>], start: Pair, end: Pair, tripod: Int) -> Text {
   base = rows[start.1][start.0] else return "unknown"
   summit = rows[end.1][end.0] else return "unknown"
@@ -54,17 +58,50 @@ fn model(rows: [List<Int?>], start: Pair, end: Pair, tripod: Int) -> Text {
 
   // With nothing in between, only a camera on the ground touches it.
   var height = if all.is_empty() and start != end { max(tripod, 1) } else { tripod }
-  while all.any(
-    at => at.ground is some(ground)
-      and (base + height) * (at.whole - at.done) + summit * at.done <= ground
-  ) {
-    height += 1
-  }
+  while all.any(at => at.blocks(base + height, summit)) { height += 1 }
 
   if all.any(at => at.ground is none) {
     if height == tripod { "unknown" } else { "needs at least {height}" }
   } else {
     if height == tripod { "visible" } else { "needs {height}" }
+  }
+}
+
+// Equal fractions of small numbers give equal floats.
+data Crest { column: F64, row: F64, elevation: F64, camera_height: i128 }
+
+fn ratio(value: Int, scale: Int) -> F64 { F64(value) / F64(scale) }
+
+// Raises the camera over each run of blocking ground. Its crest is the first of the last to block.
+fn model_crests(rows: [List<Int?>], start: Pair, end: Pair, tripod: Int) -> List<Crest> {
+  base = rows[start.1][start.0] else return []
+  summit = rows[end.1][end.0] else return []
+  in_order = meetings(rows, start, end).sorted_by(at => ratio(at.done, at.whole))
+  var crests = List<Crest>()
+  for run in in_order.split_where(at => not at.blocks(base + tripod, summit)) {
+    var height = tripod
+    while run.any(at => at.blocks(base + height, summit)) { height += 1 }
+    top = run.first_where(at => at.blocks(base + height - 1, summit)) else continue
+    crests.push(Crest {
+      column: ratio(start.0 * top.whole + (end.0 - start.0) * top.done, top.whole),
+      row: ratio(start.1 * top.whole + (end.1 - start.1) * top.done, top.whole),
+      elevation: ratio(top.ground else panic("it blocks"), top.whole),
+      camera_height: height,
+    })
+  }
+
+  crests
+}
+
+fn crests_in(verdict: sight.Verdict) -> List<Crest> {
+  match verdict {
+    :visible | :unknown(_) => []
+    :blocked(_, ridges) | :blocked_with_gap(_, ridges, _) => ridges.map(ridge => Crest {
+      column: ratio(ridge.crest.x, ridge.crest.scale),
+      row: ratio(ridge.crest.y, ridge.crest.scale),
+      elevation: ratio(Int(ridge.ground), ridge.crest.scale),
+      camera_height: ridge.camera_height,
+    })
   }
 }
 
@@ -106,6 +143,19 @@ test "every line in a grid agrees with the model" (
     start = (line.start.column, line.start.row)
     end = (line.end.column, line.end.row)
     expect summary(sight.look(terrain, line, tripod)) == model(terrain.rows, start, end, tripod)
+  }
+}
+
+test "every ridge agrees with the model" (seed: u64, has_gaps: Bool, above_one: Tripod) {
+  terrain = random_terrain(seed, 6, 4, has_gaps)
+
+  // The model has no crest for an edge that a camera on the ground looks along. sight.tests has it.
+  tripod = above_one + 1
+  for line in all_lines(6, 4) {
+    start = (line.start.column, line.start.row)
+    end = (line.end.column, line.end.row)
+    expect crests_in(sight.look(terrain, line, tripod))
+      == model_crests(terrain.rows, start, end, tripod)
   }
 }
 
