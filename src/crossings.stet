@@ -67,16 +67,8 @@ fn merged(first: [Fraction], second: [Fraction]) -> List<Fraction> {
   }
 
   var fractions = List<Fraction>(), taken = 0
-  for at, fraction in first {
-    invariant every each: Fraction {
-      fractions.has(each) == (first[..at].has(each) or second[..taken].has(each))
-    }
-
+  for fraction in first {
     while taken < second.size and second[taken].is_before(fraction) {
-      invariant every each: Fraction {
-        fractions.has(each) == (first[..at].has(each) or second[..taken].has(each))
-      }
-
       fractions.push(second[taken])
       taken += 1
     }

@@ -49,7 +49,6 @@ pub fn look(terrain: Terrain, line: Line, tripod: Height) -> Verdict {
   for at, fraction in crossings {
     invariant (gap is none)
       == every each in crossings[..at] { part_of(each).has_ground(terrain, line) }
-    invariant camera_height >= tripod
     invariant every each in crossings[..at] { least_height(terrain, line, each) <= camera_height }
     invariant camera_height == tripod
       or any each in crossings[..at] { least_height(terrain, line, each) == camera_height }

@@ -30,8 +30,6 @@ proof fn least_height_is_least(terrain: Terrain, line: Line, fraction: Fraction,
 proof fn floor_bound(n: Int, divisor: Int, limit: Int) {
   require divisor > 0
   claim (n.floor_div(divisor) < limit) == (n < limit * divisor)
-
-  scaling_keeps_order(n.floor_div(divisor), limit, divisor)
 }
 
 spec fn lists_crossings(line: Line, crossings: [Fraction]) -> Bool {
@@ -50,7 +48,6 @@ proof fn gaps_decide(terrain: Terrain, line: Line, crossings: [Fraction]) {
   claim is_mapped(terrain, line)
     == every fraction in crossings { part_of(fraction).has_ground(terrain, line) }
 
-  prove every fraction in crossings { part_of(fraction).is_crossing(line) }
   prove every part: Part {
     if part.is_crossing(line) {
       any fraction in crossings { part_of(fraction) == part }

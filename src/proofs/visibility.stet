@@ -31,11 +31,6 @@ spec fn piece(part: Part, pieces: Int) -> Span {
 proof fn piece_surrounds(part: Part, pieces: Int) {
   require part.is_between_ends()
   claim piece(part, pieces).surrounds(part)
-
-  if pieces > 0 {
-    scaling_keeps_order(part.done, part.whole, pieces)
-    quotient_bound(part.done * pieces, part.whole, pieces)
-  }
 }
 
 spec fn Span.overlap(self, other: Span) -> Span {
@@ -48,10 +43,6 @@ spec fn Span.overlap(self, other: Span) -> Span {
 proof fn order_is_transitive(a: Part, b: Part, c: Part) {
   require a.whole > 0, b.whole > 0, c.whole > 0
   claim if a.is_at_most(b) and b.is_at_most(c) { a.is_at_most(c) }
-
-  scaling_keeps_order(a.done * b.whole, b.done * a.whole, c.whole)
-  scaling_keeps_order(b.done * c.whole, c.done * b.whole, a.whole)
-  scaling_keeps_order(a.done * c.whole, c.done * a.whole, b.whole)
 }
 
 // The whole number just below a coordinate that goes from `start` to `end`, in `part`'s piece.
@@ -71,6 +62,7 @@ proof fn stays_in_strip(part: Part, start: Int, end: Int, span: Span, other: Par
   require other.whole > 0, span.from.is_at_most(other), other.is_at_most(span.to)
   claim other.is_in_strip(start, end, strip(part, start, end))
 
+  // `other` is in the span, so it's in the piece.
   order_is_transitive(piece(part, (end - start).abs()).from, span.from, other)
   order_is_transitive(other, span.to, piece(part, (end - start).abs()).to)
 }
@@ -90,12 +82,8 @@ proof fn sign_between(span: Span, part: Part, start: Int, end: Int) {
   ahead = to.done * part.whole - part.done * to.whole
   behind = part.done * from.whole - from.done * part.whole
   length = to.done * from.whole - from.done * to.whole
-  order_is_transitive(to, from, part)
   prove length * part.blend(start, end)
     == ahead * from.blend(start, end) + behind * to.blend(start, end)
-  scaling_keeps_order(0, part.blend(start, end), length)
-  scaling_keeps_order(0, from.blend(start, end), ahead)
-  scaling_keeps_order(0, to.blend(start, end), behind)
 }
 
 spec fn Part.weights(self, line: Line, triangle: surface.Triangle) -> surface.Weights {
@@ -139,18 +127,24 @@ proof fn span_ends_at_crossings(line: Line, part: Part) {
   rows = piece(part, down(line).abs())
   diagonals = piece(part, (right(line) - down(line)).abs())
   halves = piece(part, if line.is_cut_into(2) { 2 } else { 1 })
+
+  // Each of the four pieces holds `part`.
   piece_surrounds(part, right(line).abs())
   piece_surrounds(part, down(line).abs())
   piece_surrounds(part, (right(line) - down(line)).abs())
   piece_surrounds(part, if line.is_cut_into(2) { 2 } else { 1 })
+
+  // So their overlap does too, and lies within each of them.
   prove span == columns.overlap(rows).overlap(diagonals).overlap(halves)
   overlap_narrows(columns, rows, columns, part)
   overlap_narrows(columns.overlap(rows), diagonals, columns, part)
   overlap_narrows(columns.overlap(rows), diagonals, rows, part)
-  for_three = columns.overlap(rows).overlap(diagonals)
-  overlap_narrows(for_three, halves, columns, part)
-  overlap_narrows(for_three, halves, rows, part)
-  overlap_narrows(for_three, halves, diagonals, part)
+  first_three = columns.overlap(rows).overlap(diagonals)
+  overlap_narrows(first_three, halves, columns, part)
+  overlap_narrows(first_three, halves, rows, part)
+  overlap_narrows(first_three, halves, diagonals, part)
+
+  // At least one of the four ways cuts the line, so the span isn't all of it.
   whole_line_is_uncut(span, part, right(line).abs())
   whole_line_is_uncut(span, part, down(line).abs())
   whole_line_is_uncut(span, part, (right(line) - down(line)).abs())
@@ -162,9 +156,6 @@ proof fn overlap_narrows(a: Span, b: Span, outer: Span, part: Part) {
   claim a.overlap(b).surrounds(part)
   claim a.overlap(b).is_within(a) and a.overlap(b).is_within(b)
   claim if a.is_within(outer) { a.overlap(b).is_within(outer) }
-
-  order_is_transitive(outer.from, a.from, b.from)
-  order_is_transitive(b.to, a.to, outer.to)
 }
 
 proof fn whole_line_is_uncut(span: Span, part: Part, pieces: Int) {
@@ -192,8 +183,6 @@ proof fn span_is_in_triangle(line: Line, part: Part, other: Part) {
   column = strip(part, line.start.column, line.end.column)
   row = strip(part, line.start.row, line.end.row)
   diagonal = strip(part, line.start.column - line.start.row, line.end.column - line.end.row)
-  prove triangle_around(line, part)
-    == surface.Triangle { column, row, is_upper: diagonal >= column - row }
   scaling_keeps_order(diagonal, column - row, other.whole)
 }
 
@@ -224,10 +213,7 @@ proof fn changes_evenly(
     surface.level(terrain, line.end.column, line.end.row) - triangle.plane(terrain, last),
   )
 
-  prove part.x(line) >= 0 and part.y(line) >= 0
   surface.any_triangle_agrees(terrain, triangle, part.x(line), part.y(line), part.whole)
-  prove triangle.plane(terrain, here)
-    == part.blend(triangle.plane(terrain, first), triangle.plane(terrain, last))
 }
 
 proof fn at_ends(terrain: Terrain, line: Line, height: Int, part: Part) {
@@ -241,9 +227,6 @@ proof fn at_ends(terrain: Terrain, line: Line, height: Int, part: Part) {
     triangle = surface.Triangle { column: point.column, row: point.row, is_upper: true }
     prove part.weights(line, triangle)
       == surface.Weights { top_left: part.whole, bottom_right: 0, third: 0 }
-    surface.any_triangle_agrees(terrain, triangle, part.x(line), part.y(line), part.whole)
-    prove part.clearance(terrain, line, height)
-      == if part.done == 0 { height * part.whole } else { 0 }
   }
 }
 
@@ -264,13 +247,16 @@ proof fn follows_crossings(terrain: Terrain, line: Line, height: Int, part: Part
   triangle = triangle_around(line, part)
   span_ends_at_crossings(line, part)
   order_is_transitive(from, part, to)
+
+  // All three are in one triangle.
   span_is_in_triangle(line, part, from)
   span_is_in_triangle(line, part, part)
   span_is_in_triangle(line, part, to)
+
+  // The span may reach an end of the line, where the sight line is never below the ground.
   at_ends(terrain, line, height, from)
   at_ends(terrain, line, height, to)
   within_triangle(terrain, line, height, triangle, span, part)
-  prove if from.done == 0 { not part.is_at_most(from) }
 }
 
 proof fn within_triangle(
