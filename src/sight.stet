@@ -7,8 +7,9 @@ part proofs/sight
 
 pub type Height = Int where it >= 0, "can't be negative"
 
-// An unbroken stretch of ground that reaches the sight line. Its crest is the spot that's hardest
-// to see over, and `ground` is the elevation there times `crest.scale`.
+// An unbroken stretch of ground that reaches the sight line. Its crest is the first crossing that
+// takes its whole `camera_height` to see over, and `ground` is the elevation there times
+// `crest.scale`.
 pub data Ridge { crest: Spot, ground: i128, camera_height: i128 }
 
 // A gap is the first spot found where the ground is missing. Anything could stand there, so a line
@@ -95,7 +96,7 @@ fn height_to_clear(ground: i128, fraction: Fraction, base: Int, summit: Int) -> 
   grazing + 1 - base
 }
 
-// Starts a new ridge, or else moves the last one's crest if this spot is harder to see over.
+// Starts a new ridge, or else moves the last one's crest if this spot takes a greater whole height.
 fn add_crest(edit ridges: List<Ridge>, ridge: Ridge, continues_last: Bool) {
   if not continues_last {
     ridges.push(ridge)

@@ -45,6 +45,12 @@ test "each ridge is listed once, by the spot that's hardest to see over" {
   expect crests(ridges) == [(2, 17), (5, 30)]
 }
 
+test "of two spots that need the same whole height, the nearer one is listed" {
+  // The line grazes column 1 from a height of 2.22, and column 2 from 2.5.
+  row: List<Int?> = [0, 3, 4, 0, 0, 0, 0, 0, 0, 0, 10]
+  expect across([row], 2) is :blocked(3, ridges) and crests(ridges) == [(1, 3)]
+}
+
 test "a missing elevation at either end or between them is unknown" {
   expect across([[none, 0, 9]], 50) == :unknown(Spot { x: 0, y: 0, scale: 1 })
   expect across([[0, none, 9]], 50) == :unknown(Spot { x: 2, y: 0, scale: 2 })
