@@ -39,6 +39,14 @@ pub fn combinations(viewpoints: [Viewpoint]) -> List<Combination> {
     result.count(combination => combination.in_view == viewpoint.in_view()) == 1
   }
 
+  // No combination is listed that nobody sees. With the claims above, none is listed twice.
+  claim every combination in result { not combination.viewpoints.is_empty() }
+
+  claim every index in 1..result.size {
+    result[index - 1].in_view.count(is_visible => is_visible)
+      >= result[index].in_view.count(is_visible => is_visible)
+  }
+
   groups = viewpoints.group_by(viewpoint => viewpoint.in_view())
   prove every in_view, group in groups {
     group == viewpoints.filter(viewpoint => viewpoint.in_view() == in_view)
