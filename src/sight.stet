@@ -1,5 +1,6 @@
 // Decides whether a camera at the start of a line sees the ground at its end.
 import ./crossings { Fraction, Line }
+import ./surface
 import ./terrain { Spot, Terrain }
 import ./visibility { Part, is_in_view, is_mapped, is_obstructed }
 
@@ -19,6 +20,25 @@ pub type Verdict =
   | blocked(camera_height: i128, ridges: List<Ridge>)
   | blocked_with_gap(lower_bound: i128, ridges: List<Ridge>, gap: Spot)
   | unknown(gap: Spot)
+
+spec fn Verdict.ridges(self) -> [Ridge] {
+  match self {
+    :visible | :unknown(_) => []
+    :blocked(_, ridges) | :blocked_with_gap(_, ridges, _) => ridges
+  }
+}
+
+// The crest is on the line, between its ends, and has that ground. The ground there reaches the
+// sight line from any height below `camera_height`, and from no other.
+spec fn Ridge.is_real(self, terrain: Terrain, line: Line) -> Bool {
+  any part: Part {
+    part.is_between_ends()
+      and part.is_at(line, @crest)
+      and @ground == surface.ground(terrain, @crest.x, @crest.y, @crest.scale)
+      and part.blocks(terrain, line, @camera_height - 1)
+      and not part.blocks(terrain, line, @camera_height)
+  }
+}
 
 pub fn look(terrain: Terrain, line: Line, tripod: Height) -> Verdict {
   claim (result is :visible) == is_in_view(terrain, line, tripod)
@@ -40,6 +60,17 @@ pub fn look(terrain: Terrain, line: Line, tripod: Height) -> Verdict {
     }
   }
 
+  // Each ridge is really there, and reaches the sight line from the tripod.
+  claim every ridge in result.ridges() {
+    ridge.is_real(terrain, line) and ridge.camera_height > tripod
+  }
+
+  // A blocked line has a ridge that needs the height that's given, and none that needs more.
+  claim if result is :blocked(height, ridges) | :blocked_with_gap(height, ridges, _) {
+    (any ridge in ridges { ridge.camera_height == height })
+      and every ridge in ridges { ridge.camera_height <= height }
+  }
+
   base =
     terrain.elevation(line.start.column, line.start.row) else return :unknown(line.start.spot())
   summit = terrain.elevation(line.end.column, line.end.row) else return :unknown(line.end.spot())
@@ -53,6 +84,12 @@ pub fn look(terrain: Terrain, line: Line, tripod: Height) -> Verdict {
     invariant every each in crossings[..at] { least_height(terrain, line, each) <= camera_height }
     invariant camera_height == tripod
       or any each in crossings[..at] { least_height(terrain, line, each) == camera_height }
+    invariant every ridge in ridges {
+      ridge.is_real(terrain, line) and tripod < ridge.camera_height <= camera_height
+    }
+
+    invariant camera_height == tripod
+      or any ridge in ridges { ridge.camera_height == camera_height }
 
     spot = line.spot_at(fraction)
     prove spot.x == part_of(fraction).x(line) and spot.y == part_of(fraction).y(line)
@@ -65,7 +102,9 @@ pub fn look(terrain: Terrain, line: Line, tripod: Height) -> Verdict {
     needed = height_to_clear(ground, fraction, base, summit)
     prove max(needed, 0) == least_height(terrain, line, fraction)
     if needed > tripod {
-      add_crest(edit ridges, Ridge { crest: spot, ground, camera_height: needed }, is_on_ridge)
+      ridge = Ridge { crest: spot, ground, camera_height: needed }
+      proof crest_is_real(terrain, line, fraction, ridge)
+      add_crest(edit ridges, ridge, is_on_ridge)
     }
 
     is_on_ridge = needed > tripod

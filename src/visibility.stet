@@ -2,7 +2,7 @@
 // the way along a line, and not just of the crossings that the code tests. None of this runs.
 import ./crossings { Line }
 import ./surface
-import ./terrain { Terrain }
+import ./terrain { Spot, Terrain }
 
 part proofs/visibility
 
@@ -16,6 +16,10 @@ pub spec fn Part.blend(self, start: Int, end: Int) -> Int { start * (@whole - @d
 
 pub spec fn Part.x(self, line: Line) -> Int { @blend(line.start.column, line.end.column) }
 pub spec fn Part.y(self, line: Line) -> Int { @blend(line.start.row, line.end.row) }
+
+pub spec fn Part.is_at(self, line: Line, spot: Spot) -> Bool {
+  spot.x == @x(line) and spot.y == @y(line) and spot.scale == @whole
+}
 
 pub spec fn Part.has_ground(self, terrain: Terrain, line: Line) -> Bool {
   surface.has_ground(terrain, @x(line), @y(line), @whole)

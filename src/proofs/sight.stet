@@ -1,8 +1,6 @@
 // Connects the list of crossings that `look` tests with the definition of visibility.
 part of sight
 
-import ../surface
-
 spec fn part_of(fraction: Fraction) -> Part { Part { done: fraction.done, whole: fraction.whole } }
 
 // The smallest height at which the ground here doesn't block the view. Missing ground never does.
@@ -25,6 +23,16 @@ proof fn least_height_is_least(terrain: Terrain, line: Line, fraction: Fraction,
   summit = surface.level(terrain, line.end.column, line.end.row)
   ground = surface.ground(terrain, part.x(line), part.y(line), part.whole)
   floor_bound(ground - summit * part.done, part.whole - part.done, base + height)
+}
+
+proof fn crest_is_real(terrain: Terrain, line: Line, fraction: Fraction, ridge: Ridge) {
+  require part_of(fraction).is_at(line, ridge.crest)
+  require ridge.ground == surface.ground(terrain, ridge.crest.x, ridge.crest.y, ridge.crest.scale)
+  require ridge.camera_height == least_height(terrain, line, fraction), ridge.camera_height > 0
+  claim ridge.is_real(terrain, line)
+
+  least_height_is_least(terrain, line, fraction, ridge.camera_height - 1)
+  least_height_is_least(terrain, line, fraction, ridge.camera_height)
 }
 
 proof fn floor_bound(n: Int, divisor: Int, limit: Int) {
