@@ -13,8 +13,8 @@ pub type Height = Int where it >= 0, "can't be negative"
 // `crest.scale`.
 pub data Ridge { crest: Spot, ground: i128, camera_height: i128 }
 
-// A gap is the first spot found where the ground is missing. Anything could stand there, so a line
-// with a gap has no height that's known to work.
+// A gap is the first spot found where the ground is missing, looking at the line's ends first.
+// Anything could stand there, so a line with a gap has no height that's known to work.
 pub type Verdict =
   | visible
   | blocked(camera_height: i128, ridges: List<Ridge>)
@@ -37,6 +37,12 @@ spec fn Ridge.is_real(self, terrain: Terrain, line: Line) -> Bool {
       and @ground == surface.ground(terrain, @crest.x, @crest.y, @crest.scale)
       and part.blocks(terrain, line, @camera_height - 1)
       and not part.blocks(terrain, line, @camera_height)
+  }
+}
+
+spec fn is_gap(terrain: Terrain, line: Line, spot: Spot) -> Bool {
+  any part: Part {
+    part.is_on_line() and part.is_at(line, spot) and not part.has_ground(terrain, line)
   }
 }
 
@@ -71,6 +77,10 @@ pub fn look(terrain: Terrain, line: Line, tripod: Height) -> Verdict {
       and every ridge in ridges { ridge.camera_height <= height }
   }
 
+  // Where an elevation is said to be missing, the line does pass, and the ground is missing.
+  claim if result is :unknown(gap) | :blocked_with_gap(_, _, gap) { is_gap(terrain, line, gap) }
+
+  proof missing_ends_are_gaps(terrain, line)
   base =
     terrain.elevation(line.start.column, line.start.row) else return :unknown(line.start.spot())
   summit = terrain.elevation(line.end.column, line.end.row) else return :unknown(line.end.spot())
@@ -81,6 +91,7 @@ pub fn look(terrain: Terrain, line: Line, tripod: Height) -> Verdict {
   for at, fraction in crossings {
     invariant (gap is none)
       == every each in crossings[..at] { part_of(each).has_ground(terrain, line) }
+    invariant if gap is some(spot) { is_gap(terrain, line, spot) }
     invariant every each in crossings[..at] { least_height(terrain, line, each) <= camera_height }
     invariant camera_height == tripod
       or any each in crossings[..at] { least_height(terrain, line, each) == camera_height }

@@ -9,6 +9,7 @@ part proofs/visibility
 // The fraction `done / whole` of the way along a line. Its numbers have no limit.
 pub spec data Part { done: Int, whole: Int }
 
+pub spec fn Part.is_on_line(self) -> Bool { 0 <= @done <= @whole and @whole > 0 }
 pub spec fn Part.is_between_ends(self) -> Bool { 0 < @done < @whole }
 
 // The value here, times `whole`, of anything that changes evenly from `start` to `end`.

@@ -35,6 +35,16 @@ proof fn crest_is_real(terrain: Terrain, line: Line, fraction: Fraction, ridge: 
   least_height_is_least(terrain, line, fraction, ridge.camera_height)
 }
 
+proof fn missing_ends_are_gaps(terrain: Terrain, line: Line) {
+  claim is_gap(terrain, line, line.start.spot())
+    or surface.is_known(terrain, line.start.column, line.start.row)
+  claim is_gap(terrain, line, line.end.spot())
+    or surface.is_known(terrain, line.end.column, line.end.row)
+
+  prove Part { done: 0, whole: 1 }.is_at(line, line.start.spot())
+  prove Part { done: 1, whole: 1 }.is_at(line, line.end.spot())
+}
+
 proof fn floor_bound(n: Int, divisor: Int, limit: Int) {
   require divisor > 0
   claim (n.floor_div(divisor) < limit) == (n < limit * divisor)

@@ -5,8 +5,6 @@ part of visibility
 
 spec fn Part.is_at_most(self, other: Part) -> Bool { @done * other.whole <= other.done * @whole }
 
-spec fn Part.is_on_line(self) -> Bool { 0 <= @done <= @whole and @whole > 0 }
-
 // A stretch of the line, with both of its ends.
 spec data Span { from: Part, to: Part }
 
