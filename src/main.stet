@@ -4,10 +4,11 @@ import io
 import system
 import ./grid_file
 import ./input { Mistake }
-import ./places
+import ./places { Place }
 import ./report
 import ./sight { Height }
 import ./survey
+import ./terrain { Terrain }
 
 // Finds the trail points that see each summit, and the camera height needed where they don't.
 data Options {
@@ -29,16 +30,45 @@ fn read_file<T: Owned>(file: cli.File, parse: fn(Str) -> T fails Mistake) -> T {
   }
 }
 
+fn read_grid(file: cli.File) -> Terrain { read_file(file, grid_file.parse) }
+
+fn read_places(file: cli.File, terrain: Terrain) -> List<Place> {
+  read_file(file, text => places.parse(text, terrain))
+}
+
 fn make_report(options: Options) -> Text {
-  terrain = read_file(options.grid, grid_file.parse)
-  trail = read_file(options.trail, text => places.parse(text, terrain))
-  summits = read_file(options.summits, text => places.parse(text, terrain))
+  // The report is of every trail point in turn, for the grid, summits and tripod that were given.
+  claim before report.text(viewpoints, summits, tripod) {
+    tripod == options.tripod
+      and (any read_places(file, _) returned read { file == options.summits and read == summits })
+      and any read_places(file, terrain) returned trail {
+        file == options.trail and viewpoints.size == trail.size and every index, place in trail {
+          viewpoints[index] == survey.viewpoint(terrain, place, summits, tripod)
+        }
+      }
+  }
+
+  claim before read_places(_, terrain) {
+    any read_grid(file) returned read { file == options.grid and read == terrain }
+  }
+
+  claim if succeeds { last report.text returned text and text == result }
+
+  terrain = read_grid(options.grid)
+  trail = read_places(options.trail, terrain)
+  summits = read_places(options.summits, terrain)
 
   viewpoints = trail.map(place => survey.viewpoint(terrain, place, summits, options.tripod))
   report.text(viewpoints, summits, options.tripod)
 }
 
 fn main() -> u8 {
+  // Success means that the whole report was printed, for the options that were given.
+  claim before make_report(options) { last cli.read<Options> returned given and given == options }
+  claim if result == 0 {
+    last make_report returned text and io.printed() == text.bytes
+  }
+
   options = cli.read<Options>("viewpoints") catch e { return cli.report(e) }
   text = make_report(options) catch e {
     return io.report(2, "viewpoints: {system.unquoted_line(e.message)}")

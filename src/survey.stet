@@ -18,6 +18,12 @@ pub fn viewpoint(terrain: Terrain, place: Place, summits: [Place], tripod: Heigh
       == is_in_view(terrain, Line { start: place.point, end: summit.point }, tripod)
   }
 
+  // Each verdict is passed on whole, with its heights, its ridges and its gap.
+  claim every index, summit in summits {
+    result.verdicts[index]
+      == sight.look(terrain, Line { start: place.point, end: summit.point }, tripod)
+  }
+
   verdicts = summits.map(summit => {
     sight.look(terrain, Line { start: place.point, end: summit.point }, tripod)
   })
