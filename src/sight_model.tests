@@ -7,7 +7,7 @@ import ./terrain { Point, Terrain }
 
 type Pair = (Int, Int)
 type Side = Int where 1 <= it <= 6
-type Tripod = Int where 0 <= it <= 3
+type Tripod = Int where 0 <= it <= 4
 
 // The line meets an edge at `done / whole` of its way, where the ground is `ground / whole`.
 data Meeting { done: Int, whole: Int, ground: Int? }
@@ -72,25 +72,56 @@ data Crest { column: F64, row: F64, elevation: F64, camera_height: i128 }
 
 fn ratio(value: Int, scale: Int) -> F64 { F64(value) / F64(scale) }
 
+fn Meeting.position(self, start: Pair, end: Pair) -> (F64, F64) {
+  column = ratio(start.0 * @whole + (end.0 - start.0) * @done, @whole)
+  row = ratio(start.1 * @whole + (end.1 - start.1) * @done, @whole)
+  (column, row)
+}
+
 // Raises the camera over each run of blocking ground. Its crest is the first of the last to block.
 fn model_crests(rows: [List<Int?>], start: Pair, end: Pair, tripod: Int) -> List<Crest> {
   base = rows[start.1][start.0] else return []
   summit = rows[end.1][end.0] else return []
-  in_order = meetings(rows, start, end).sorted_by(at => ratio(at.done, at.whole))
+  var in_order = meetings(rows, start, end).sorted_by(at => ratio(at.done, at.whole))
+
+  // An edge that a camera on the ground looks along is listed by its middle.
+  if in_order.is_empty() and start != end {
+    in_order.push(Meeting { done: 1, whole: 2, ground: base + summit })
+  }
+
   var crests = List<Crest>()
   for run in in_order.split_where(at => not at.blocks(base + tripod, summit)) {
     var height = tripod
     while run.any(at => at.blocks(base + height, summit)) { height += 1 }
     top = run.first_where(at => at.blocks(base + height - 1, summit)) else continue
+    (column, row) = top.position(start, end)
     crests.push(Crest {
-      column: ratio(start.0 * top.whole + (end.0 - start.0) * top.done, top.whole),
-      row: ratio(start.1 * top.whole + (end.1 - start.1) * top.done, top.whole),
+      column,
+      row,
       elevation: ratio(top.ground else panic("it blocks"), top.whole),
       camera_height: height,
     })
   }
 
   crests
+}
+
+// Returns the column and row of the missing elevation that's named, if there is one.
+fn model_gap(rows: [List<Int?>], start: Pair, end: Pair) -> (F64, F64)? {
+  for (column, row) in [start, end] {
+    if rows[row][column] is none { return (F64(column), F64(row)) }
+  }
+
+  missing = meetings(rows, start, end).filter(at => at.ground is none)
+  (try missing.min_by(at => ratio(at.done, at.whole))).position(start, end)
+}
+
+fn gap_in(verdict: sight.Verdict) -> (F64, F64)? {
+  match verdict {
+    :visible | :blocked(_, _) => none
+    :unknown(gap) | :blocked_with_gap(_, _, gap) =>
+      (ratio(gap.x, gap.scale), ratio(gap.y, gap.scale))
+  }
 }
 
 fn crests_in(verdict: sight.Verdict) -> List<Crest> {
@@ -146,16 +177,22 @@ test "every line in a grid agrees with the model" (
   }
 }
 
-test "every ridge agrees with the model" (seed: u64, has_gaps: Bool, above_one: Tripod) {
+test "every ridge agrees with the model" (seed: u64, has_gaps: Bool, tripod: Tripod) {
   terrain = random_terrain(seed, 6, 4, has_gaps)
-
-  // The model has no crest for an edge that a camera on the ground looks along. sight.tests has it.
-  tripod = above_one + 1
   for line in all_lines(6, 4) {
     start = (line.start.column, line.start.row)
     end = (line.end.column, line.end.row)
     expect crests_in(sight.look(terrain, line, tripod))
       == model_crests(terrain.rows, start, end, tripod)
+  }
+}
+
+test "the missing elevation that's named agrees with the model" (seed: u64, tripod: Tripod) {
+  terrain = random_terrain(seed, 6, 4, true)
+  for line in all_lines(6, 4) {
+    start = (line.start.column, line.start.row)
+    end = (line.end.column, line.end.row)
+    expect gap_in(sight.look(terrain, line, tripod)) == model_gap(terrain.rows, start, end)
   }
 }
 
