@@ -1,120 +1,10 @@
-// Compares `look` with a slow model, which intersects the line with every edge in the grid and
-// finds a height by trying each in turn. It shares no code with the program.
-import random
+// Compares `look` with the slow model, on every line in a grid.
 import ./crossings { Line }
+import ./model { Crest, Side, random_terrain, ratio }
 import ./sight
 import ./terrain { Point, Terrain }
 
-type Pair = (Int, Int)
-type Side = Int where 1 <= it <= 6
 type Tripod = Int where 0 <= it <= 4
-
-// The line meets an edge at `done / whole` of its way, where the ground is `ground / whole`.
-data Meeting { done: Int, whole: Int, ground: Int? }
-
-fn cross(a: Pair, b: Pair) -> Int { a.0 * b.1 - a.1 * b.0 }
-
-fn meetings(rows: [List<Int?>], start: Pair, end: Pair) -> List<Meeting> {
-  way = (end.0 - start.0, end.1 - start.1)
-  var found = List<Meeting>()
-  for y, row in rows {
-    for x, near in row {
-      for edge in [(1, 0), (0, 1), (1, 1)] {
-        if x + edge.0 == row.size or y + edge.1 == rows.size { continue }
-        far = rows[y + edge.1][x + edge.0]
-        offset = (x - start.0, y - start.1)
-        (whole, sign) = (cross(way, edge).abs(), cross(way, edge).sign())
-        (done, along) = (sign * cross(offset, edge), sign * cross(offset, way))
-
-        // A line that runs along an edge meets it at the edge's ends.
-        if whole == 0 and cross(offset, way) == 0 {
-          length = way.0 * way.0 + way.1 * way.1
-          reach = offset.0 * way.0 + offset.1 * way.1
-          found.push(Meeting { done: reach, whole: length, ground: near.map(z => z * length) })
-        } else if whole > 0 and 0 <= along <= whole {
-          found.push(Meeting { done, whole, ground: blend(near, whole - along, far, along) })
-        }
-      }
-    }
-  }
-
-  found.filter(meeting => 0 < meeting.done < meeting.whole)
-}
-
-fn blend(near: Int?, near_weight: Int, far: Int?, far_weight: Int) -> Int? {
-  near_part = if near_weight == 0 { 0 } else { near_weight * (try near) }
-  far_part = if far_weight == 0 { 0 } else { far_weight * (try far) }
-  near_part + far_part
-}
-
-fn Meeting.blocks(self, camera: Int, summit: Int) -> Bool {
-  @ground is some(ground) and camera * (@whole - @done) + summit * @done <= ground
-}
-
-fn model(rows: [List<Int?>], start: Pair, end: Pair, tripod: Int) -> Text {
-  base = rows[start.1][start.0] else return "unknown"
-  summit = rows[end.1][end.0] else return "unknown"
-  all = meetings(rows, start, end)
-
-  // With nothing in between, only a camera on the ground touches it.
-  var height = if all.is_empty() and start != end { max(tripod, 1) } else { tripod }
-  while all.any(at => at.blocks(base + height, summit)) { height += 1 }
-
-  if all.any(at => at.ground is none) {
-    if height == tripod { "unknown" } else { "needs at least {height}" }
-  } else {
-    if height == tripod { "visible" } else { "needs {height}" }
-  }
-}
-
-// Equal fractions of small numbers give equal floats.
-data Crest { column: F64, row: F64, elevation: F64, camera_height: i128 }
-
-fn ratio(value: Int, scale: Int) -> F64 { F64(value) / F64(scale) }
-
-fn Meeting.position(self, start: Pair, end: Pair) -> (F64, F64) {
-  column = ratio(start.0 * @whole + (end.0 - start.0) * @done, @whole)
-  row = ratio(start.1 * @whole + (end.1 - start.1) * @done, @whole)
-  (column, row)
-}
-
-// Raises the camera over each run of blocking ground. Its crest is the first of the last to block.
-fn model_crests(rows: [List<Int?>], start: Pair, end: Pair, tripod: Int) -> List<Crest> {
-  base = rows[start.1][start.0] else return []
-  summit = rows[end.1][end.0] else return []
-  var in_order = meetings(rows, start, end).sorted_by(at => ratio(at.done, at.whole))
-
-  // An edge that a camera on the ground looks along is listed by its middle.
-  if in_order.is_empty() and start != end {
-    in_order.push(Meeting { done: 1, whole: 2, ground: base + summit })
-  }
-
-  var crests = List<Crest>()
-  for run in in_order.split_where(at => not at.blocks(base + tripod, summit)) {
-    var height = tripod
-    while run.any(at => at.blocks(base + height, summit)) { height += 1 }
-    top = run.first_where(at => at.blocks(base + height - 1, summit)) else continue
-    (column, row) = top.position(start, end)
-    crests.push(Crest {
-      column,
-      row,
-      elevation: ratio(top.ground else panic("it blocks"), top.whole),
-      camera_height: height,
-    })
-  }
-
-  crests
-}
-
-// Returns the column and row of the missing elevation that's named, if there is one.
-fn model_gap(rows: [List<Int?>], start: Pair, end: Pair) -> (F64, F64)? {
-  for (column, row) in [start, end] {
-    if rows[row][column] is none { return (F64(column), F64(row)) }
-  }
-
-  missing = meetings(rows, start, end).filter(at => at.ground is none)
-  (try missing.min_by(at => ratio(at.done, at.whole))).position(start, end)
-}
 
 fn gap_in(verdict: sight.Verdict) -> (F64, F64)? {
   match verdict {
@@ -145,18 +35,6 @@ fn summary(verdict: sight.Verdict) -> Text {
   }
 }
 
-// The elevations are close together, so that many lines graze.
-fn random_terrain(seed: u64, columns: Side, rows: Side, has_gaps: Bool) -> Terrain {
-  var rng = random.new(seed), terrain = Terrain { rows: List.filled(rows, []) }
-  for edit row in terrain.rows {
-    for _ in 0..columns {
-      row.push(if has_gaps and rng.below(8) == 0 { none } else { rng.below(7) - 3 })
-    }
-  }
-
-  terrain
-}
-
 fn all_lines(columns: Side, rows: Side) -> List<Line> {
   points = List.filled_by(columns * rows, i => Point { column: i % columns, row: i / columns })
   points.flat_map(start => points.map(end => Line { start, end }))
@@ -173,7 +51,8 @@ test "every line in a grid agrees with the model" (
   for line in all_lines(columns, rows) {
     start = (line.start.column, line.start.row)
     end = (line.end.column, line.end.row)
-    expect summary(sight.look(terrain, line, tripod)) == model(terrain.rows, start, end, tripod)
+    expect summary(sight.look(terrain, line, tripod))
+      == model.verdict(terrain.rows, start, end, tripod)
   }
 }
 
@@ -183,7 +62,7 @@ test "every ridge agrees with the model" (seed: u64, has_gaps: Bool, tripod: Tri
     start = (line.start.column, line.start.row)
     end = (line.end.column, line.end.row)
     expect crests_in(sight.look(terrain, line, tripod))
-      == model_crests(terrain.rows, start, end, tripod)
+      == model.crests(terrain.rows, start, end, tripod)
   }
 }
 
@@ -192,7 +71,7 @@ test "the missing elevation that's named agrees with the model" (seed: u64, trip
   for line in all_lines(6, 4) {
     start = (line.start.column, line.start.row)
     end = (line.end.column, line.end.row)
-    expect gap_in(sight.look(terrain, line, tripod)) == model_gap(terrain.rows, start, end)
+    expect gap_in(sight.look(terrain, line, tripod)) == model.gap(terrain.rows, start, end)
   }
 }
 
