@@ -1,0 +1,219 @@
+// Runs the real main on drawn files, reads its report back, and compares that with the slow model.
+import random
+import server/scenarios { run_command, write_file }
+import ./main
+import ./model { Crest, Pair, Side }
+
+// What a report says. Points and summits are named as they're printed.
+data Reading { tripod: Int, groups: List<Group> = [], hindered: List<Hindered> = [] }
+data Group { in_view: List<Text>, members: List<Member> = [] }
+data Member { point: Text, unknown: List<Text> }
+data Hindered { point: Text, obstructions: List<Obstruction> = [] }
+
+// The verdict is in the model's words.
+data Obstruction { summit: Text, verdict: Text, crests: List<Crest> = [], gap: (F64, F64)? = none }
+
+// Returns what stands for each * in the pattern, or none if the line doesn't fit it.
+fn fields(line: Str, pattern: Str) -> List<Text>? {
+  fixed = pattern.split_text("*")
+  var rest = try line.strip_prefix(fixed[0]), found = List<Text>()
+  for separator in fixed[1..] {
+    (field, after) = if separator.is_empty() { (rest, some("")) } else { rest.cut_text(separator) }
+    found.push(field)
+    rest = try after
+  }
+
+  if rest.is_empty() { found } else { none }
+}
+
+fn whole(text: Str) -> Int { text.to_int() else panic("{text} isn't a whole number") }
+fn decimal(text: Str) -> F64 { text.to_float() else panic("{text} isn't a number") }
+
+// Panics at any line that has no place in a report.
+fn read_report(report: Str) -> Reading {
+  (viewpoints, obstructions) = report.cut_text("\nOBSTRUCTIONS\n\n")
+  paragraphs = viewpoints.split_text("\n\n")
+  some([tripod]) =
+    fields(paragraphs[0], "VIEWPOINTS at a tripod height of *") else panic("there's no title")
+  var reading = Reading { tripod: whole(tripod), groups: paragraphs[1..].map(read_group) }
+  if obstructions is some(text) {
+    reading.hindered = text.split_text("\n\n").map(each => read_hindered(each, reading.tripod))
+  }
+
+  reading
+}
+
+fn read_group(paragraph: Str) -> Group {
+  lines = paragraph.lines()
+  var group = Group { in_view: [] }
+  if lines[0] != "No summit in view" {
+    some([summits]) = fields(lines[0], "In view: *") else panic("can't read {lines[0]}")
+    for summit in summits.split_text(" + ") { group.in_view.push(summit) }
+  }
+
+  for line in lines[1..] {
+    some([entry]) = fields(line, "  *") else panic("can't read {line}")
+    (point, caveat) = entry.cut_text(", unknown for ")
+    var member = Member { point, unknown: [] }
+    if caveat is some(summits) {
+      for summit in summits.split_text(" and ") { member.unknown.push(summit) }
+    }
+
+    group.members.push(member)
+  }
+
+  group
+}
+
+fn read_hindered(paragraph: Str, tripod: Int) -> Hindered {
+  lines = paragraph.lines()
+  some([point]) = fields(lines[0], "From *") else panic("can't read {lines[0]}")
+  var obstructions = List<Obstruction>()
+  for line in lines[1..] {
+    if line.starts_with("    ") {
+      obstructions[obstructions.size - 1].read_detail(line, tripod)
+    } else {
+      some([summit, verdict]) = fields(line, "  *: *") else panic("can't read {line}")
+      obstructions.push(Obstruction { summit, verdict: read_verdict(verdict, tripod) })
+    }
+  }
+
+  Hindered { point, obstructions }
+}
+
+fn read_verdict(text: Str, tripod: Int) -> Text {
+  if fields(text, "blocked, needs camera height * (* extra)") is some([height, extra]) {
+    if whole(height) != tripod + whole(extra) { panic("the extra height is wrong in {text}") }
+    "needs {height}"
+  } else if fields(text, "blocked, height unknown (at least * extra)") is some([extra]) {
+    "needs at least {tripod + whole(extra)}"
+  } else if text == "unknown" {
+    "unknown"
+  } else {
+    panic("can't read {text}")
+  }
+}
+
+fn Obstruction.read_detail(edit self, line: Str, tripod: Int) {
+  if @gap is not none { panic("{line} follows the missing elevation") }
+  if fields(line, "    ridge at (*, *), elevation *: * extra") is some([x, y, z, extra]) {
+    @crests.push(Crest {
+      column: decimal(x),
+      row: decimal(y),
+      elevation: decimal(z),
+      camera_height: tripod + whole(extra),
+    })
+  } else {
+    some([x, y]) = fields(line, "    elevation missing at (*, *)") else panic("can't read {line}")
+    @gap = (decimal(x), decimal(y))
+  }
+}
+
+data Stop { at: Pair, name: Text }
+data Scene { rows: List<List<Int?>>, trail: List<Stop>, summits: List<Stop> }
+
+fn Stop.label(self) -> Text { "{@name} ({@at.0}, {@at.1})".trim() }
+
+// On grids this small, any number that's halfway between two hundredths is exact as a float.
+fn to_hundredths(number: F64) -> F64 { decimal(number.to_fixed(2)) }
+
+fn Scene.obstruction(self, point: Stop, summit: Stop, tripod: Int) -> Obstruction {
+  Obstruction {
+    summit: summit.label(),
+    verdict: model.verdict(@rows, point.at, summit.at, tripod),
+    crests: model.crests(@rows, point.at, summit.at, tripod).map(crest => Crest {
+      column: to_hundredths(crest.column),
+      row: to_hundredths(crest.row),
+      elevation: to_hundredths(crest.elevation),
+      camera_height: crest.camera_height,
+    }),
+    gap: model.gap(@rows, point.at, summit.at)
+      .map(at => (to_hundredths(at.0), to_hundredths(at.1))),
+  }
+}
+
+fn summits_with(all: [Obstruction], verdict: Str) -> List<Text> {
+  all.filter(each => each.verdict == verdict).map(each => each.summit)
+}
+
+fn Scene.expected(self, tripod: Int) -> Reading {
+  var reading = Reading { tripod }
+  for point in @trail {
+    all = @summits.map(summit => @obstruction(point, summit, tripod))
+    in_view = summits_with(all, "visible")
+    member = Member { point: point.label(), unknown: summits_with(all, "unknown") }
+    if edit reading.groups.first_where(group => group.in_view == in_view) is some(group) {
+      group.members.push(member)
+    } else {
+      place = reading.groups.count(group => group.in_view.size >= in_view.size)
+      reading.groups.insert(place, Group { in_view, members: [member] })
+    }
+
+    obstructions = all.filter(each => each.verdict != "visible")
+    if not obstructions.is_empty() {
+      reading.hindered.push(Hindered { point: point.label(), obstructions })
+    }
+  }
+
+  reading
+}
+
+// There are few names and positions, so that both are often repeated.
+fn random_stops(edit rng: random.Rng, most: Int, columns: Side, rows: Side) -> List<Stop> {
+  names = ["", "Hut", "Old mill"]
+  List.filled_by(1 + rng.below(most), _ => Stop {
+    at: (rng.below(columns), rng.below(rows)),
+    name: names[rng.below(names.size)],
+  })
+}
+
+table GridForm | has_header: Bool | missing_mark: Str | line_end: Str {
+  plain        | false            | "?"               | "\n"
+  default_mark | false            | "-9999"           | "\r\n"
+  esri         | true             | "-32768"          | "\n"
+}
+
+fn Scene.grid_file(self, form: GridForm) -> Text {
+  var lines = List<Text>()
+  if form.has_header {
+    lines = ["ncols {@rows[0].size}", "nrows {@rows.size}", "NODATA_value {form.missing_mark}"]
+  }
+
+  for row in @rows {
+    lines.push(
+      row.map(z => if z is some(level) { "{level}" } else { "{form.missing_mark}" }).join(" ")
+    )
+  }
+
+  lines.join(form.line_end)
+}
+
+fn places_file(stops: [Stop]) -> Text {
+  stops.map(stop => "{stop.at.0} {stop.at.1} {stop.name}").join("\n")
+}
+
+test "the report says just what the model does" (
+  seed: u64,
+  columns: Side,
+  rows: Side,
+  has_gaps: Bool,
+  form: GridForm,
+) with scenarios {
+  var rng = random.new(seed)
+  scene = Scene {
+    rows: model.random_terrain(seed, columns, rows, has_gaps).rows,
+    trail: random_stops(edit rng, 12, columns, rows),
+    summits: random_stops(edit rng, 4, columns, rows),
+  }
+
+  scenarios.run(main.main, autostart: false, () => {
+    write_file("grid", scene.grid_file(form))
+    write_file("trail", places_file(scene.trail))
+    write_file("summits", places_file(scene.summits))
+    for tripod in [0, 1, 3] {
+      run = run_command("grid --trail trail --summits summits --tripod {tripod}")
+      expect run.exit_code == 0 and run.stderr == ""
+      expect read_report(run.stdout) == scene.expected(tripod)
+    }
+  })
+}
