@@ -7,6 +7,8 @@ test "a plain grid may have comments, blank lines, tabs, CR LF and a byte-order 
   expect parse("\u{feff}# Hills\r\n 1\t-2  3\r\n\r\n4 ? 6").rows == [[1, -2, 3], [4, none, 6]]
 }
 
+test "a lone CR ends a row" { expect parse("1 2\r3 4\r").rows == [[1, 2], [3, 4]] }
+
 test "an ESRI header can choose the mark for a missing elevation" {
   header = "ncols 2\nnrows 2\nxllcorner 7.5\nyllcorner -4.25\ncellsize 30\nNODATA_value -32768\n"
   expect parse(header + "1 -32768\n-9999 4\n").rows == [[1, none], [-9999, 4]]

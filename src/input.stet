@@ -8,7 +8,10 @@ pub data InputLine { number: Int, text: Str }
 // Returns the lines that aren't blank or comments, trimmed.
 pub fn content_lines(text: Str) -> List<InputLine> {
   var lines = List<InputLine>()
-  for index, line in text.trim_prefix("\u{feff}").lines() {
+
+  // A lone CR ends a line too. As a space, it would join rows, and hide points in a name.
+  all_lines = text.trim_prefix("\u{feff}").lines().flat_map(line => line.split('\r').list())
+  for index, line in all_lines {
     if line.is_blank() or line.trim().starts_with("#") { continue }
     lines.push(InputLine { number: index + 1, text: line.trim() })
   }

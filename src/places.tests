@@ -10,6 +10,12 @@ test "a place has a column, a row and perhaps a name" {
     == ["Großer See #2 (2, 0)", "(1, 1)"]
 }
 
+test "a lone CR ends a line, so no point is lost in the name before it" {
+  expect read("# Trail\r0 0 Hut\r2 0 Cave\r").map(place => place.label())
+    == ["Hut (0, 0)", "Cave (2, 0)"]
+  expect mistake_in("0 0\r\r1 0\r\n2 0\n1") == "5: expected a column, a row and an optional name"
+}
+
 test "a name can't control the terminal" {
   expect read("0 0 a\u{1b}[2J")[0].label() == "a\u{fffd}[2J (0, 0)"
 }

@@ -167,13 +167,14 @@ fn random_stops(edit rng: random.Rng, most: Int, columns: Side, rows: Side) -> L
   })
 }
 
-table GridForm | has_header: Bool | missing_mark: Str | line_end: Str {
+table FileForm | has_header: Bool | missing_mark: Str | line_end: Str {
   plain        | false            | "?"               | "\n"
   default_mark | false            | "-9999"           | "\r\n"
   esri         | true             | "-32768"          | "\n"
+  old_mac      | true             | "99"              | "\r"
 }
 
-fn Scene.grid_file(self, form: GridForm) -> Text {
+fn Scene.grid_file(self, form: FileForm) -> Text {
   var lines = List<Text>()
   if form.has_header {
     lines = ["ncols {@rows[0].size}", "nrows {@rows.size}", "NODATA_value {form.missing_mark}"]
@@ -188,8 +189,8 @@ fn Scene.grid_file(self, form: GridForm) -> Text {
   lines.join(form.line_end)
 }
 
-fn places_file(stops: [Stop]) -> Text {
-  stops.map(stop => "{stop.at.0} {stop.at.1} {stop.name}").join("\n")
+fn places_file(stops: [Stop], form: FileForm) -> Text {
+  stops.map(stop => "{stop.at.0} {stop.at.1} {stop.name}").join(form.line_end)
 }
 
 test "the report says just what the model does" (
@@ -197,7 +198,7 @@ test "the report says just what the model does" (
   columns: Side,
   rows: Side,
   has_gaps: Bool,
-  form: GridForm,
+  form: FileForm,
 ) with scenarios {
   var rng = random.new(seed)
   scene = Scene {
@@ -208,8 +209,8 @@ test "the report says just what the model does" (
 
   scenarios.run(main.main, autostart: false, () => {
     write_file("grid", scene.grid_file(form))
-    write_file("trail", places_file(scene.trail))
-    write_file("summits", places_file(scene.summits))
+    write_file("trail", places_file(scene.trail, form))
+    write_file("summits", places_file(scene.summits, form))
     for tripod in [0, 1, 3] {
       run = run_command("grid --trail trail --summits summits --tripod {tripod}")
       expect run.exit_code == 0 and run.stderr == ""
