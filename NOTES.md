@@ -24,6 +24,7 @@
   an edge, or through a grid point, doesn't depend on the corners to either side.
 - Only one missing elevation is named for a line: the trail point's, or else the summit's, or else the
   first crossing without ground, counting from the camera. With an end missing, no ridge is listed.
+- A grid whose header gives two different `NODATA_value`s is refused.
 - A tripod height of 0 is allowed. From there, a line to a neighboring grid point lies on the
   ground, so it's blocked.
 - A summit is visible from its own grid point at any height, unless its elevation is missing.

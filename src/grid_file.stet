@@ -4,14 +4,16 @@ import ./terrain { Terrain }
 
 // ESRI's default mark for a missing elevation also applies without a header. Read as an elevation,
 // it would be a pit that every sight line clears.
-type Header { columns: Int? = none, rows: Int? = none, missing_mark: Int = -9999 }
+const default_missing_mark = -9999
+
+type Header { columns: Int? = none, rows: Int? = none, missing_mark: Int? = none }
 
 pub fn parse(text: Str) -> Terrain {
   var header = Header {}, rows = List<List<Int?>>()
   for line in input.content_lines(text) {
     if rows.is_empty() and header.accept(line) { continue }
 
-    row = parse_row(line, header.missing_mark)
+    row = parse_row(line, header.missing_mark else default_missing_mark)
     columns = header.columns else rows.first()?.size else row.size
     if row.size != columns {
       fail line.mistake(
@@ -36,7 +38,14 @@ fn Header.accept(edit self, line: InputLine) -> Bool {
   match key.lower_ascii() {
     "ncols" => @columns = line.whole_number(value)
     "nrows" => @rows = line.whole_number(value)
-    "nodata_value" => @missing_mark = line.whole_number(value)
+    "nodata_value" => {
+      mark = line.whole_number(value)
+      if @missing_mark is some(earlier) and earlier != mark {
+        fail line.mistake("the mark for a missing elevation is already {earlier}")
+      }
+
+      @missing_mark = mark
+    }
     // Moving or stretching the grid doesn't change what can be seen.
     "xllcorner" | "xllcenter" | "yllcorner" | "yllcenter" | "cellsize" | "dx" | "dy" => {}
     else => return false

@@ -18,6 +18,12 @@ test "-9999 is missing unless the header names another mark" {
   expect parse(each("1 -9999", "ncols 2\n1 -9999")).rows == [[1, none]]
 }
 
+test "a header can't name two marks, since one would be read as an elevation" {
+  expect mistake_in("nodata_value -32768\nNODATA_value -1\n0 -32768 0")
+    == "2: the mark for a missing elevation is already -32768"
+  expect parse("nodata_value -1\nnodata_value -1\n0 -1").rows == [[0, none]]
+}
+
 test "a grid that's ragged or cut short is refused" {
   expect mistake_in("1 2\n\n3") == "3: expected 2 elevations, but found 1"
   expect mistake_in("ncols 3\n1 2") == "2: expected 3 elevations, but found 2"
