@@ -62,3 +62,18 @@ test "output that's lost is an error" with scenarios {
     expect process.wait_for_exit(1m) == 3
   })
 }
+
+test "the most extreme numbers are printed exactly" with scenarios {
+  with_example(() => {
+    (low, high) = (Int.min_value(), Int.max_value())
+    write_file("grid", "{low} {high} {high}\n{high} {high} {low}")
+    write_file("trail", "0 0")
+    write_file("summits", "2 1")
+
+    // The ridge is halfway, and 2^64 - 1 above both ends, so the line grazes it from twice that.
+    expect run_command("{files} --tripod {high}").stdout.lines().last_items(2) == [
+      "  (2, 1): blocked, needs camera height 36893488147419103231 (27670116110564327424 extra)",
+      "    ridge at (1, 0.5), elevation {high}: 27670116110564327424 extra",
+    ]
+  })
+}
