@@ -82,6 +82,29 @@ pub proof fn any_triangle_agrees(terrain: Terrain, triangle: Triangle, x: Int, y
   splits(y, scale, triangle.row)
 }
 
+// Whether `truth` has every elevation that `terrain` has. It may have anything elsewhere.
+pub spec fn fills_in(truth: Terrain, terrain: Terrain) -> Bool {
+  every row in 0..terrain.rows.size {
+    every column in 0..terrain.rows[row].size { keeps(truth, terrain, column, row) }
+  }
+}
+
+spec fn keeps(truth: Terrain, terrain: Terrain, column: Int, row: Int) -> Bool {
+  not is_known(terrain, column, row)
+    or (is_known(truth, column, row) and level(truth, column, row) == level(terrain, column, row))
+}
+
+pub proof fn known_ground_stays(terrain: Terrain, truth: Terrain, x: Int, y: Int, scale: Int) {
+  require fills_in(truth, terrain), has_ground(terrain, x, y, scale)
+  claim has_ground(truth, x, y, scale)
+    and ground(truth, x, y, scale) == ground(terrain, x, y, scale)
+
+  triangle = triangle_at(x, y, scale)
+  prove keeps(truth, terrain, triangle.column, triangle.row)
+  prove keeps(truth, terrain, triangle.column + 1, triangle.row + 1)
+  prove keeps(truth, terrain, triangle.third_column(), triangle.third_row())
+}
+
 proof fn splits(n: Int, scale: Int, whole: Int) {
   require n >= 0, scale > 0, 0 <= n - whole * scale <= scale
   claim if n - whole * scale == scale { n / scale == whole + 1 and n % scale == 0 }

@@ -97,3 +97,20 @@ pub proof fn crossings_suffice(terrain: Terrain, line: Line, height: Int) {
     }
   }
 }
+
+// Whatever really stands where elevations are missing, a clear line stays clear and a blocked one
+// stays blocked. This would fail if the definitions above relied on a missing elevation.
+pub proof fn gaps_hide_nothing(terrain: Terrain, truth: Terrain, line: Line, height: Int) {
+  require surface.fills_in(truth, terrain)
+  claim if is_in_view(terrain, line, height) { is_in_view(truth, line, height) }
+  claim if is_obstructed(terrain, line, height) { is_obstructed(truth, line, height) }
+
+  prove every part: Part {
+    if has_ends(terrain, line) and part.has_ground(terrain, line) {
+      part.has_ground(truth, line)
+        and part.clearance(truth, line, height) == part.clearance(terrain, line, height)
+    }
+  } by {
+    surface.known_ground_stays(terrain, truth, part.x(line), part.y(line), part.whole)
+  }
+}
