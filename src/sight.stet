@@ -111,6 +111,8 @@ pub fn look(terrain: Terrain, line: Line, tripod: Height) -> Verdict {
     }
 
     needed = height_to_clear(ground, fraction, base, summit)
+
+    // The code's height is the one that the invariants speak of.
     prove max(needed, 0) == least_height(terrain, line, fraction)
     if needed > tripod {
       ridge = Ridge { crest: spot, ground, camera_height: needed }

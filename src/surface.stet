@@ -94,17 +94,6 @@ spec fn keeps(truth: Terrain, terrain: Terrain, column: Int, row: Int) -> Bool {
     or (is_known(truth, column, row) and level(truth, column, row) == level(terrain, column, row))
 }
 
-pub proof fn known_ground_stays(terrain: Terrain, truth: Terrain, x: Int, y: Int, scale: Int) {
-  require fills_in(truth, terrain), has_ground(terrain, x, y, scale)
-  claim has_ground(truth, x, y, scale)
-    and ground(truth, x, y, scale) == ground(terrain, x, y, scale)
-
-  triangle = triangle_at(x, y, scale)
-  prove keeps(truth, terrain, triangle.column, triangle.row)
-  prove keeps(truth, terrain, triangle.column + 1, triangle.row + 1)
-  prove keeps(truth, terrain, triangle.third_column(), triangle.third_row())
-}
-
 proof fn splits(n: Int, scale: Int, whole: Int) {
   require n >= 0, scale > 0, 0 <= n - whole * scale <= scale
   claim if n - whole * scale == scale { n / scale == whole + 1 and n % scale == 0 }

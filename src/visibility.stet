@@ -110,7 +110,5 @@ pub proof fn gaps_hide_nothing(terrain: Terrain, truth: Terrain, line: Line, hei
       part.has_ground(truth, line)
         and part.clearance(truth, line, height) == part.clearance(terrain, line, height)
     }
-  } by {
-    surface.known_ground_stays(terrain, truth, part.x(line), part.y(line), part.whole)
   }
 }

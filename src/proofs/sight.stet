@@ -31,7 +31,10 @@ proof fn crest_is_real(terrain: Terrain, line: Line, fraction: Fraction, ridge: 
   require ridge.camera_height == least_height(terrain, line, fraction), ridge.camera_height > 0
   claim ridge.is_real(terrain, line)
 
+  // The crest blocks from just below its height.
   least_height_is_least(terrain, line, fraction, ridge.camera_height - 1)
+
+  // From that height, it doesn't.
   least_height_is_least(terrain, line, fraction, ridge.camera_height)
 }
 
