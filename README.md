@@ -71,7 +71,7 @@ Positions and elevations are shown to two decimal places, but verdicts and heigh
 arithmetic.
 
 ## What's proved
-For any grid, sight line and tripod height (the claims are on `look`, in src/sight.stet):
+**A sight line,** for any grid and tripod height (the claims are on `look`, in src/sight.stet):
 - A summit is visible exactly when no elevation along the line is missing, and the line is strictly
   above the ground everywhere between its ends. That covers every rational fraction of the way, and
   not just the edge crossings that the program tests (src/visibility.stet).
@@ -79,11 +79,35 @@ For any grid, sight line and tripod height (the claims are on `look`, in src/sig
 - A suggested camera height works, and no smaller whole number does. A blocked line gets one exactly
   when none of its elevations is missing. Otherwise, no height below the lower bound clears the
   known ground.
-- Each trail point is grouped under exactly the summits that it sees (src/survey.stet).
+- Whatever really stands where elevations are missing, a visible summit would still be visible, and
+  a blocked one still blocked (src/visibility.stet).
+- A blocked line has at least one ridge, and the greatest of its ridges' heights is the suggested
+  height, or the lower bound.
+- Each ridge's position is on the line, between its ends, and has the elevation that's given. The
+  ground there reaches the sight line, and the ridge's height is the smallest that clears that spot.
+- Where an elevation is said to be missing, the line does pass, and the ground there is missing.
 
-**Only tested:** reading the files and the command line, the list of ridges, where a missing
-elevation is said to be, the order of the groups, and the report's text. Verdicts and ridges are also
-compared with a slow model on random grids. test/large.sh surveys 1,000 trail points and 10 summits
-on a grid of 3,601 by 3,601, which takes about 3.5 seconds and 220 MB.
+**The survey** (src/survey.stet and src/main.stet):
+- The code that words the report is given every trail point that was read, in order, each with those
+  verdicts unchanged, for the grid, summits and tripod height on the command line.
+- Each trail point is grouped under exactly the summits that it sees. No group is empty or repeated,
+  those with the most summits come first, and each keeps its points in trail order.
+- If a survey ends with exit code 0, its whole report was printed, and nothing else.
 
-**Checked at run time:** that numbers in the input fit in 64 bits, and that no arithmetic overflows.
+**Where the proofs stop.** They begin once the files have been read, and don't cover the wording of
+the report, including its use of the groups. They're about runs that finish, and don't show that a
+valid input is accepted.
+
+**Only tested:**
+- Reading the files and the command line.
+- Where one ridge ends and the next begins, that none is left out, their order, and which spot each
+  is listed by. Also which missing elevation is named. These, and the verdicts, are compared with a
+  slow model on every line of random grids (src/sight_model.tests).
+- The report's text, its rounding, and the order of groups that have equally many summits.
+  src/read_back.tests runs the command on random files, reads the report back, and compares all that
+  it says with that model. Its grids are at most 6 by 6.
+- Size. test/large.sh surveys 1,000 trail points and 10 summits on a grid of 3,601 by 3,601, which
+  takes about 4 seconds and 180 MB.
+
+**Checked at run time:** that numbers in the input fit in 64 bits, that no arithmetic overflows, and
+that no index is out of range.
