@@ -22,9 +22,10 @@
 ## Other rules
 - An elevation is "along a line" if the ground under the line depends on it. A line that runs along
   an edge, or through a grid point, doesn't depend on the corners to either side.
-- Only one missing elevation is named for a line: the trail point's, or else the summit's, or else the
-  first crossing without ground, counting from the camera. With an end missing, no ridge is listed.
+- Only one missing elevation is named for a line: the trail point's, or else the summit's, or else
+  the first crossing without ground, counting from the camera. With an end missing, no ridge is
+  listed.
 - A grid whose header gives two different `NODATA_value`s is refused.
 - A tripod height of 0 is allowed. From there, a line to a neighboring grid point lies on the
-  ground, so it's blocked.
+  ground, so it's blocked. That ridge is listed by the line's middle.
 - A summit is visible from its own grid point at any height, unless its elevation is missing.

@@ -63,9 +63,9 @@ point is listed under exactly the summits that it sees, and each other summit is
 | unknown | An elevation along the line is missing, and no known ground can be shown to block it. |
 
 A ridge is an unbroken stretch of ground that reaches the sight line. Ridges are listed from the
-camera outward, each with the extra height for that ridge alone. A ridge's position is where the line
-crosses the edge that takes the greatest whole camera height to see over. If several take the same
-whole height, it's the one nearest the camera, even if a later one takes a fraction more.
+camera outward, each with the extra height for that ridge alone. A ridge's position is where the
+line crosses the edge that takes the greatest whole camera height to see over. If several take the
+same whole height, it's the one nearest the camera, even if a later one takes a fraction more.
 
 Positions and elevations are shown to two decimal places, but verdicts and heights use exact
 arithmetic.
