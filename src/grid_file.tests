@@ -18,6 +18,11 @@ test "-9999 is missing unless the header names another mark" {
   expect parse(each("1 -9999", "ncols 2\n1 -9999")).rows == [[1, none]]
 }
 
+test "the voids of an SRTM or USGS tile are missing, though no header says so" {
+  (header, void) = (each("", "ncols 3\n"), each(-32768, -32767))
+  expect parse("{header}100 {void} 100").rows == [[100, none, 100]]
+}
+
 test "a header can't name two marks, since one would be read as an elevation" {
   expect mistake_in("nodata_value -32768\nNODATA_value -1\n0 -32768 0")
     == "2: the mark for a missing elevation is already -32768"
