@@ -23,6 +23,23 @@ test "the voids of an SRTM or USGS tile are missing, though no header says so" {
   expect parse("{header}100 {void} 100").rows == [[100, none, 100]]
 }
 
+// Land reaches from the Dead Sea's shore to Everest, with room to spare in feet or in decimeters.
+type Land = Int where -9998 <= it <= 90_000
+type FarBelowLand = Int where it <= -9999
+
+test "where no mark is named, land is kept and nothing far below it is taken for ground" (
+  land: Land,
+  void: FarBelowLand,
+) {
+  header = each("", "ncols 2\nnrows 1\n")
+  expect parse("{header}{land} {void}").rows == [[land, none]]
+}
+
+test "where a mark is named, every other number is an elevation" (mark: Int, number: Int) {
+  expected: Int? = if number == mark { none } else { number }
+  expect parse("NODATA_value {mark}\n{mark} {number}").rows == [[none, expected]]
+}
+
 test "a header can't name two marks, since one would be read as an elevation" {
   expect mistake_in("nodata_value -32768\nNODATA_value -1\n0 -32768 0")
     == "2: the mark for a missing elevation is already -32768"
