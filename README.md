@@ -42,9 +42,10 @@ That prints:
 The exit code is 0 for any report, 2 for a mistake in the input, and 3 if output was lost.
 
 ## Input
-- **The grid** has a row of whole-number elevations on each line, separated by spaces. `?` or -9999
-  marks one that's missing. It may begin with an ESRI ASCII grid header, whose `NODATA_value`
-  replaces -9999, and whose `ncols` and `nrows` have to match.
+- **The grid** has a row of whole-number elevations on each line, separated by spaces. `?` marks
+  one that's missing, and so does -9999 or any lower number, such as SRTM's -32768. It may begin
+  with an ESRI ASCII grid header, whose `ncols` and `nrows` have to match. If that has a
+  `NODATA_value`, no other number marks a missing elevation.
 - **The trail and the summits** have `COLUMN ROW` and an optional name on each line. Both numbers
   count from 0 at the grid's top left, even if a header gives map coordinates.
 - **The tripod height** is a whole number, 0 or more, in the elevations' unit.

@@ -2,9 +2,9 @@
 import ./input { InputLine, Mistake }
 import ./terrain { Terrain }
 
-// ESRI's default mark for a missing elevation also applies without a header. Read as an elevation,
-// it would be a pit that every sight line clears.
-const default_missing_mark = -9999
+// Sources mark a missing elevation by a number far below any land, such as ESRI's -9999 or SRTM's
+// -32768. Read as an elevation, it would be a pit that every sight line clears.
+const highest_default_mark = -9999
 
 type Header { columns: Int? = none, rows: Int? = none, missing_mark: Int? = none }
 
@@ -13,7 +13,7 @@ pub fn parse(text: Str) -> Terrain {
   for line in input.content_lines(text) {
     if rows.is_empty() and header.accept(line) { continue }
 
-    row = parse_row(line, header.missing_mark else default_missing_mark)
+    row = parse_row(line, header)
     columns = header.columns else rows.first()?.size else row.size
     if row.size != columns {
       fail line.mistake(
@@ -54,10 +54,14 @@ fn Header.accept(edit self, line: InputLine) -> Bool {
   true
 }
 
-fn parse_row(line: InputLine, missing_mark: Int) -> List<Int?> {
+fn Header.is_missing(self, number: Int) -> Bool {
+  if @missing_mark is some(mark) { number == mark } else { number <= highest_default_mark }
+}
+
+fn parse_row(line: InputLine, header: Header) -> List<Int?> {
   line.text.words().map(word => {
     if word == "?" { return none }
     elevation = line.whole_number(word)
-    if elevation == missing_mark { none } else { some(elevation) }
+    if header.is_missing(elevation) { none } else { some(elevation) }
   })
 }

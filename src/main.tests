@@ -66,7 +66,7 @@ test "output that's lost is an error" with scenarios {
 test "the most extreme numbers are printed exactly" with scenarios {
   with_example(() => {
     (low, high) = (Int.min_value(), Int.max_value())
-    write_file("grid", "{low} {high} {high}\n{high} {high} {low}")
+    write_file("grid", "NODATA_value 0\n{low} {high} {high}\n{high} {high} {low}")
     write_file("trail", "0 0")
     write_file("summits", "2 1")
 
