@@ -53,6 +53,16 @@ test "a grid that's ragged or cut short is refused" {
   expect mistake_in(each("", "# Nothing\n", "ncols 2\n")) == "0: there are no elevations"
 }
 
+test "a spreadsheet's empty column or row is refused, since the ground would close over it" {
+  message = "a tab leaves an empty cell, so remove it, or write ? for a missing elevation"
+  expect mistake_in(each("1\t\t3\n4\t\t6", "\t2\t3\n4\t5\t", "1\t \t3")) == "1: {message}"
+  expect mistake_in("1\t2\t3\n\t\t\n7\t8\t9") == "2: {message}"
+}
+
+test "tabs may pad a header or a comment, and follow the last elevation of a row or the grid" {
+  expect parse("\t# Hills\nncols\t\t2\t\n1\t2\t\t\n\n3\t4\t\n\t\t\n").rows == [[1, 2], [3, 4]]
+}
+
 test "anything but a whole number is refused" {
   word = each("1.5", "x", "1,2", "9223372036854775808")
   expect mistake_in("1 {word}") == "1: expected a whole number, but found \"{word}\""
