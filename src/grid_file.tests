@@ -1,3 +1,5 @@
+import random
+
 fn mistake_in(text: Str) -> Text {
   _ = parse(text) catch e { return "{e.line_number else 0}: {e.message}" }
   "accepted"
@@ -61,6 +63,37 @@ test "a spreadsheet's empty column or row is refused, since the ground would clo
 
 test "tabs may pad a header or a comment, and follow the last elevation of a row or the grid" {
   expect parse("\t# Hills\nncols\t\t2\t\n1\t2\t\t\n\n3\t4\t\n\t\t\n").rows == [[1, 2], [3, 4]]
+}
+
+// A sheet of one column has no tabs, and its empty cell is a blank line.
+type SheetWidth = Int where 2 <= it <= 4
+type SheetHeight = Int where 1 <= it <= 4
+
+test "a sheet with empty cells is refused, or else every cell is read in its own place" (
+  seed: u64,
+  columns: SheetWidth,
+  rows: SheetHeight,
+) {
+  var rng = random.new(seed)
+  for holes_in_four in 0..4 {
+    sheet = Terrain {
+      rows: List.filled_by(rows, row => List.filled_by(columns, column => {
+        if rng.below(4) < holes_in_four { none } else { some(row * columns + column) }
+      })),
+    }
+
+    lines = sheet.rows.map(row => row.map(z => z.map(level => "{level}") else "").join("\t"))
+    terrain = parse(lines.join("\n")) catch _ {
+      expect sheet.rows.any(row => row.has(none))
+      continue
+    }
+
+    for row in 0..rows {
+      for column in 0..columns {
+        expect terrain.elevation(column, row) == sheet.elevation(column, row)
+      }
+    }
+  }
 }
 
 test "anything but a whole number is refused" {
