@@ -26,6 +26,9 @@
   the first crossing without ground, counting from the camera. With an end missing, no ridge is
   listed.
 - A grid whose header gives two different `NODATA_value`s is refused.
+- Tabs may separate a grid's elevations, but a grid is refused if they leave an empty cell before an
+  elevation, as a leading tab, two tabs together or a line of only tabs does. In the trail and the
+  summits, tabs are just spacing.
 - A tripod height of 0 is allowed. From there, a line to a neighboring grid point lies on the
   ground, so it's blocked. That ridge is listed by the line's middle.
 - A summit is visible from its own grid point at any height, unless its elevation is missing.

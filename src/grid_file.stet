@@ -10,8 +10,15 @@ type Header { columns: Int? = none, rows: Int? = none, missing_mark: Int? = none
 
 pub fn parse(text: Str) -> Terrain {
   var header = Header {}, rows = List<List<Int?>>()
-  for line in input.content_lines(text) {
+  for line in input.uncommented_lines(text.trim_end()) {
     if rows.is_empty() and header.accept(line) { continue }
+    if has_empty_cell(line.text) {
+      fail line.mistake(
+        "a tab leaves an empty cell, so remove it, or write ? for a missing elevation"
+      )
+    }
+
+    if line.text.is_blank() { continue }
 
     row = parse_row(line, header)
     columns = header.columns else rows.first()?.size else row.size
@@ -56,6 +63,12 @@ fn Header.accept(edit self, line: InputLine) -> Bool {
 
 fn Header.is_missing(self, number: Int) -> Bool {
   if @missing_mark is some(mark) { number == mark } else { number <= highest_default_mark }
+}
+
+// A spreadsheet writes nothing between its tabs for an empty cell, and skipping that would move
+// the elevations after it. The same tabs may only be there for alignment, so neither is assumed.
+fn has_empty_cell(row: Str) -> Bool {
+  row.has('\t') and row.trim_end().split('\t').any(cell => cell.is_blank())
 }
 
 fn parse_row(line: InputLine, header: Header) -> List<Int?> {

@@ -1,19 +1,19 @@
-// What the input files have in common: comments, blank lines, and how a mistake is reported.
+// What the input files have in common: line ends, comments, and how a mistake is reported.
 
 // A mistake in a file. It has no line number if it's about the whole file.
 pub data Mistake { line_number: Int? = none, message: Text }
 
 pub data InputLine { number: Int, text: Str }
 
-// Returns the lines that aren't blank or comments, trimmed.
-pub fn content_lines(text: Str) -> List<InputLine> {
+// The lines keep their spacing, since a tab may stand for a spreadsheet's cell.
+pub fn uncommented_lines(text: Str) -> List<InputLine> {
   var lines = List<InputLine>()
 
   // A lone CR ends a line too. As a space, it would join rows, and hide points in a name.
   all_lines = text.trim_prefix("\u{feff}").lines().flat_map(line => line.split('\r').list())
   for index, line in all_lines {
-    if line.is_blank() or line.trim().starts_with("#") { continue }
-    lines.push(InputLine { number: index + 1, text: line.trim() })
+    if line.trim().starts_with("#") { continue }
+    lines.push(InputLine { number: index + 1, text: line })
   }
 
   lines

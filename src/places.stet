@@ -12,7 +12,8 @@ pub fn Place.label(self) -> Text {
 }
 
 pub fn parse(text: Str, terrain: Terrain) -> List<Place> {
-  places = input.content_lines(text).map(line => parse_place(line, terrain))
+  lines = input.uncommented_lines(text).filter(line => not line.text.is_blank())
+  places = lines.map(line => parse_place(line, terrain))
   if places.is_empty() { fail Mistake { message: "there are no points" } }
   places
 }
