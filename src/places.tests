@@ -16,6 +16,12 @@ test "a lone CR ends a line, so no point is lost in the name before it" {
   expect mistake_in("0 0\r\r1 0\r\n2 0\n1") == "5: expected a column, a row and an optional name"
 }
 
+test "an editor's soft line break ends a line, so no point is lost in a name or a comment" {
+  end = each("\u{2028}", "\u{b}")
+  expect read("# Trail{end}0 0 Hut\n1 0 Mill{end}2 0 Cave").map(place => place.label())
+    == ["Hut (0, 0)", "Mill (1, 0)", "Cave (2, 0)"]
+}
+
 test "a name can't control the terminal" {
   expect read("0 0 a\u{1b}[2J")[0].label() == "a\u{fffd}[2J (0, 0)"
 }
