@@ -50,7 +50,8 @@ The exit code is 0 for any report, 2 for a mistake in the input, and 3 if output
   count from 0 at the grid's top left, even if a header gives map coordinates.
 - **The tripod height** is a whole number, 0 or more, in the elevations' unit.
 
-A line ends with LF, CR LF or CR. Blank lines, and lines that begin with `#`, are skipped.
+The files are UTF-8, and a line ends with LF, CR LF, CR or any other Unicode line break. Blank
+lines, and lines that begin with `#`, are skipped.
 
 ## Reading the report
 Each grid square is two flat triangles, split from top left to bottom right. A sight line runs

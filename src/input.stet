@@ -5,12 +5,16 @@ pub data Mistake { line_number: Int? = none, message: Text }
 
 pub data InputLine { number: Int, text: Str }
 
+// Unicode's line ends besides LF and CR LF. Taken as part of a line, one would join two rows, or
+// hide a point in a name or a comment.
+const other_line_ends: List<Text> = ["\r", "\u{b}", "\u{c}", "\u{85}", "\u{2028}", "\u{2029}"]
+
 // The lines keep their spacing, since a tab may stand for a spreadsheet's cell.
 pub fn uncommented_lines(text: Str) -> List<InputLine> {
-  var lines = List<InputLine>()
+  var all_lines = text.trim_prefix("\u{feff}").lines()
+  for end in other_line_ends { all_lines = all_lines.flat_map(line => line.split_text(end)) }
 
-  // A lone CR ends a line too. As a space, it would join rows, and hide points in a name.
-  all_lines = text.trim_prefix("\u{feff}").lines().flat_map(line => line.split('\r').list())
+  var lines = List<InputLine>()
   for index, line in all_lines {
     if line.trim().starts_with("#") { continue }
     lines.push(InputLine { number: index + 1, text: line })
