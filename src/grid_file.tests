@@ -48,6 +48,11 @@ test "a header can't name two marks, since one would be read as an elevation" {
   expect parse("nodata_value -1\nnodata_value -1\n0 -1").rows == [[0, none]]
 }
 
+test "a header can't give two sizes, since one wouldn't be checked" {
+  expect mistake_in("nrows 3\nnrows 1\n1 2") == "2: the number of rows is already 3"
+  expect mistake_in("ncols 3\nNCOLS 2\n1 2") == "2: the number of columns is already 3"
+}
+
 test "a grid that's ragged or cut short is refused" {
   expect mistake_in("1 2\n\n3") == "3: expected 2 elevations, but found 1"
   expect mistake_in("ncols 3\n1 2") == "2: expected 3 elevations, but found 2"
