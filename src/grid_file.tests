@@ -53,6 +53,29 @@ test "a header can't give two sizes, since one wouldn't be checked" {
   expect mistake_in("ncols 3\nNCOLS 2\n1 2") == "2: the number of columns is already 3"
 }
 
+type HeaderKey = ncols | nrows | nodata_value
+type HeaderValue = Int where 1 <= it <= 3
+
+test "a grid is accepted just if all of its header can be true, and is then read that way" (
+  header: List<(HeaderKey, HeaderValue)>,
+) {
+  for size in 0..=header.size {
+    entries = header[..size]
+    mark = entries.first_where(entry => entry.0 is :nodata_value).map(entry => entry.1)
+    is_true = entries.all(((key, value)) => match key {
+      :ncols => value == 3
+      :nrows => value == 1
+      :nodata_value => value == mark
+    })
+
+    text = entries.map(((key, value)) => "{key.name} {value}\n").join("") + "1 2 3"
+    expect (mistake_in(text) == "accepted") == is_true
+    if is_true {
+      for column, z in parse(text).rows[0] { expect (z is none) == (column + 1 == mark) }
+    }
+  }
+}
+
 test "a grid that's ragged or cut short is refused" {
   expect mistake_in("1 2\n\n3") == "3: expected 2 elevations, but found 1"
   expect mistake_in("ncols 3\n1 2") == "2: expected 3 elevations, but found 2"
