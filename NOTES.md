@@ -25,7 +25,7 @@
 - Only one missing elevation is named for a line: the trail point's, or else the summit's, or else
   the first crossing without ground, counting from the camera. With an end missing, no ridge is
   listed.
-- A grid whose header gives two different `NODATA_value`s is refused.
+- A grid whose header gives two different values for `ncols`, `nrows` or `NODATA_value` is refused.
 - Tabs may separate a grid's elevations, but a grid is refused if they leave an empty cell before an
   elevation, as a leading tab, two tabs together or a line of only tabs does. In the trail and the
   summits, tabs are just spacing.

@@ -43,22 +43,25 @@ pub fn parse(text: Str) -> Terrain {
 fn Header.accept(edit self, line: InputLine) -> Bool {
   [key, value] = line.text.words().list() else return false
   match key.lower_ascii() {
-    "ncols" => @columns = line.whole_number(value)
-    "nrows" => @rows = line.whole_number(value)
-    "nodata_value" => {
-      mark = line.whole_number(value)
-      if @missing_mark is some(earlier) and earlier != mark {
-        fail line.mistake("the mark for a missing elevation is already {earlier}")
-      }
-
-      @missing_mark = mark
-    }
+    "ncols" => set_once(edit @columns, "the number of columns", line, value)
+    "nrows" => set_once(edit @rows, "the number of rows", line, value)
+    "nodata_value" => set_once(edit @missing_mark, "the mark for a missing elevation", line, value)
     // Moving or stretching the grid doesn't change what can be seen.
     "xllcorner" | "xllcenter" | "yllcorner" | "yllcenter" | "cellsize" | "dx" | "dy" => {}
     else => return false
   }
 
   true
+}
+
+// A header may repeat a value, but not change it.
+fn set_once(edit field: Int?, description: Str, line: InputLine, value: Str) {
+  number = line.whole_number(value)
+  if field is some(earlier) and earlier != number {
+    fail line.mistake("{description} is already {earlier}")
+  }
+
+  field = number
 }
 
 fn Header.is_missing(self, number: Int) -> Bool {
