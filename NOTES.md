@@ -1,6 +1,10 @@
 # Notes
 
 ## Open questions about the spec
+- **Which numbers mark a missing elevation?** The spec doesn't say. They're the header's
+  `NODATA_value`, or else -9999 and all below it. Any other mark is read as ground, and can give a
+  false "visible": -999, 32767 at a summit, or -32768 under a header that names -9999. Refusing
+  elevations that no land has would catch most of those, but needs the unit.
 - **Which diagonal splits a square?** The spec doesn't say, and the choice can change a verdict.
   Every square is split from its top left corner to its bottom right one.
 - **What is a viewpoint "for a combination of summits"?** Each trail point is listed once, under
@@ -9,6 +13,13 @@
   summits lie on grid points, and the tripod height is a whole number, like the elevations.
 - **Does the Earth's curve count?** The spec gives no distances, so sight lines are straight over a
   flat Earth. The real curve hides about 2 m more at the middle of a 10 km line, and 50 m at 50 km.
+  So a 100 m hill across 50 km of plain is called visible, though it's below the horizon.
+- **Should the report name the grid point that's missing?** It names the spot on the line where the
+  ground is unknown. On a long line, that can round to a neighboring point that has an elevation.
+- **Should a grid have to end with a line break?** It needn't, so a file that's cut short inside its
+  last number is accepted. Without `nrows`, so is one that's cut between rows.
+- **Should a second `--trail` or `--summits` be added, or refused?** The last of each option is
+  used, and the earlier file is left out without a word.
 
 ## Rules that must always hold
 1. I'm told that a summit is visible only if my sight line clears all the terrain on the way.

@@ -87,7 +87,8 @@ arithmetic.
   height, or the lower bound.
 - Each ridge's position is on the line, between its ends, and has the elevation that's given. The
   ground there reaches the sight line, and the ridge's height is the smallest that clears that spot.
-- Where an elevation is said to be missing, the line does pass, and the ground there is missing.
+- Where an elevation is said to be missing, the line does pass, and the ground there depends on a
+  grid point that's missing.
 
 **The survey** (src/survey.stet and src/main.stet):
 - The code that words the report is given every trail point that was read, in order, each with those
@@ -97,8 +98,9 @@ arithmetic.
 - If a survey ends with exit code 0, its whole report was printed, and nothing else.
 
 **Where the proofs stop.** They begin once the files have been read, and don't cover the wording of
-the report, including its use of the groups. They're about runs that finish, and don't show that a
-valid input is accepted.
+the report, including its use of the groups and its rounding of positions. So an elevation counts as
+missing only if it was read as missing: a mark that "Input" doesn't list is taken for real ground.
+They're about runs that finish, and don't show that a valid input is accepted.
 
 **Only tested:**
 - Reading the files and the command line.
