@@ -77,3 +77,65 @@ test "the most extreme numbers are printed exactly" with scenarios {
     ]
   })
 }
+
+// Runs the command on these files, with a tripod height of 2.
+fn expect_report(grid_text: Str, trail_text: Str, summits_text: Str, expected: Str) {
+  with_example(() => {
+    write_file("grid", grid_text)
+    write_file("trail", trail_text)
+    write_file("summits", summits_text)
+    expect run_command("{files} --tripod 2") == CommandResult { stdout: expected }
+  })
+}
+
+test "a void is missing under a header that names another mark" with scenarios {
+  expect_report(
+    "NODATA_value -9999\n100 -32768 100\n",
+    "0 0 Hut\n",
+    "2 0 Horn\n",
+    """
+      VIEWPOINTS at a tripod height of 2
+
+      No summit in view
+        Hut (0, 0), unknown for Horn (2, 0)
+
+      OBSTRUCTIONS
+
+      From Hut (0, 0)
+        Horn (2, 0): unknown
+          elevation missing at (1, 0)
+
+      """,
+  )
+}
+
+test "-9999 and the header's mark are both missing, and -9998 is ground" with scenarios {
+  joined = "NODATA_value -999\n100 -9998 100 -9999 100\n100 100 100 100 100\n100 100 -999 100 100\n"
+  expect_report(
+    joined,
+    "2 0 Col\n2 1 Hut\n",
+    "0 0 Horn\n4 0 Dome\n2 2 Knob\n",
+    """
+      VIEWPOINTS at a tripod height of 2
+
+      In view: Horn (0, 0)
+        Col (2, 0), unknown for Dome (4, 0) and Knob (2, 2)
+        Hut (2, 1), unknown for Dome (4, 0) and Knob (2, 2)
+
+      OBSTRUCTIONS
+
+      From Col (2, 0)
+        Dome (4, 0): unknown
+          elevation missing at (3, 0)
+        Knob (2, 2): unknown
+          elevation missing at (2, 2)
+
+      From Hut (2, 1)
+        Dome (4, 0): unknown
+          elevation missing at (3, 0)
+        Knob (2, 2): unknown
+          elevation missing at (2, 2)
+
+      """,
+  )
+}
