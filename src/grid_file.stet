@@ -8,7 +8,18 @@ const highest_default_mark = -9999
 
 type Header { columns: Int? = none, rows: Int? = none, missing_mark: Int? = none }
 
+// The limit is written out here, so that a slip in the code's own can't change it.
+pub spec fn has_no_void_as_ground(terrain: Terrain) -> Bool {
+  every row in terrain.rows {
+    every cell in row {
+      if cell is some(elevation) { elevation > -9999 }
+    }
+  }
+}
+
 pub fn parse(text: Str) -> Terrain {
+  claim if succeeds { has_no_void_as_ground(result) }
+
   var header = Header {}, rows = List<List<Int?>>()
   for line in input.uncommented_lines(text.trim_end()) {
     if rows.is_empty() and header.accept(line) { continue }

@@ -37,9 +37,17 @@ test "where no mark is named, land is kept and nothing far below it is taken for
   expect parse("{header}{land} {void}").rows == [[land, none]]
 }
 
-test "where a mark is named, every other number is an elevation" (mark: Int, number: Int) {
-  expected: Int? = if number == mark { none } else { number }
-  expect parse("NODATA_value {mark}\n{mark} {number}").rows == [[none, expected]]
+test "where a mark is named, it and the voids are missing, and every other number is ground" (
+  mark: Int,
+  land: Land,
+  void: FarBelowLand,
+  other: Int,
+) {
+  numbers = [mark, land, void, other, -9998, -9999]
+  row = numbers.map(number => "{number}").join(" ")
+  expected =
+    numbers.map(number => if number == mark or number < -9998 { none } else { some(number) })
+  expect parse("NODATA_value {mark}\n{row}").rows == [expected]
 }
 
 test "a header can't name two marks, since one would be read as an elevation" {

@@ -30,7 +30,11 @@ fn read_file<T: Owned>(file: cli.File, parse: fn(Str) -> T fails Mistake) -> T {
   }
 }
 
-fn read_grid(file: cli.File) -> Terrain { read_file(file, grid_file.parse) }
+fn read_grid(file: cli.File) -> Terrain {
+  claim if succeeds { grid_file.has_no_void_as_ground(result) }
+
+  read_file(file, grid_file.parse)
+}
 
 fn read_places(file: cli.File, terrain: Terrain) -> List<Place> {
   read_file(file, text => places.parse(text, terrain))

@@ -167,17 +167,18 @@ fn random_stops(edit rng: random.Rng, most: Int, columns: Side, rows: Side) -> L
   })
 }
 
-table FileForm | has_header: Bool | missing_mark: Str | line_end: Str {
-  plain        | false            | "?"               | "\n"
-  default_mark | false            | "-9999"           | "\r\n"
-  esri         | true             | "-32768"          | "\n"
-  old_mac      | true             | "99"              | "\r"
+table FileForm | header_mark: Int? | missing_mark: Str | line_end: Str {
+  plain        | none              | "?"               | "\n"
+  default_mark | none              | "-9999"           | "\r\n"
+  esri         | -32768            | "-32768"          | "\n"
+  old_mac      | 99                | "99"              | "\r"
+  joined       | -999              | "-32768"          | "\n"
 }
 
 fn Scene.grid_file(self, form: FileForm) -> Text {
   var lines = List<Text>()
-  if form.has_header {
-    lines = ["ncols {@rows[0].size}", "nrows {@rows.size}", "NODATA_value {form.missing_mark}"]
+  if form.header_mark is some(mark) {
+    lines = ["ncols {@rows[0].size}", "nrows {@rows.size}", "NODATA_value {mark}"]
   }
 
   for row in @rows {
