@@ -1,10 +1,6 @@
 # Notes
 
 ## Open questions about the spec
-- **Which numbers mark a missing elevation?** The spec doesn't say. They're the header's
-  `NODATA_value`, or else -9999 and all below it. Any other mark is read as ground, and can give a
-  false "visible": -999, 32767 at a summit, or -32768 under a header that names -9999. Refusing
-  elevations that no land has would catch most of those, but needs the unit.
 - **Which diagonal splits a square?** The spec doesn't say, and the choice can change a verdict.
   Every square is split from its top left corner to its bottom right one.
 - **What is a viewpoint "for a combination of summits"?** Each trail point is listed once, under
@@ -29,6 +25,8 @@
 5. If an elevation along the line is missing, I'm never told that the summit is visible, or that
    some height will work.
 6. Each of my trail points is listed once, under exactly the summits that are visible from it.
+7. If the ground under my sight line depends on an elevation of -9999 or lower, or on the header's
+   mark, I'm never told that the summit is visible, or that some height will work.
 
 ## Other rules
 - An elevation is "along a line" if the ground under the line depends on it. A line that runs along

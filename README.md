@@ -44,8 +44,8 @@ The exit code is 0 for any report, 2 for a mistake in the input, and 3 if output
 ## Input
 - **The grid** has a row of whole-number elevations on each line, separated by spaces. `?` marks
   one that's missing, and so does -9999 or any lower number, such as SRTM's -32768. It may begin
-  with an ESRI ASCII grid header, whose `ncols` and `nrows` have to match. If that has a
-  `NODATA_value`, no other number marks a missing elevation.
+  with an ESRI ASCII grid header, whose `ncols` and `nrows` have to match. Its `NODATA_value`
+  marks one more number as missing.
 - **The trail and the summits** have `COLUMN ROW` and an optional name on each line. Both numbers
   count from 0 at the grid's top left, even if a header gives map coordinates.
 - **The tripod height** is a whole number, 0 or more, in the elevations' unit.
@@ -72,7 +72,17 @@ same whole height, it's the one nearest the camera, even if a later one takes a 
 Positions and elevations are shown to two decimal places, but verdicts and heights use exact
 arithmetic.
 
+## Limits
+- **Any other mark for a missing elevation,** such as -999 or 32767, is read as ground unless the
+  header names it, and can give a view that isn't there.
+- **Ground can't lie below -9998.** A grid that really goes so low has to be raised by a constant,
+  which changes no verdict. Raise only the real elevations, and leave the marks as they are.
+
 ## What's proved
+**The grid** (src/grid_file.stet and src/main.stet):
+- Whatever its header says, the grid that's surveyed has no ground at -9999 or lower. That such a
+  number, or the header's mark, is read as missing in its own place is only tested.
+
 **A sight line,** for any grid and tripod height (the claims are on `look`, in src/sight.stet):
 - A summit is visible exactly when no elevation along the line is missing, and the line is strictly
   above the ground everywhere between its ends. That covers every rational fraction of the way, and
@@ -97,10 +107,10 @@ arithmetic.
   those with the most summits come first, and each keeps its points in trail order.
 - If a survey ends with exit code 0, its whole report was printed, and nothing else.
 
-**Where the proofs stop.** They begin once the files have been read, and don't cover the wording of
-the report, including its use of the groups and its rounding of positions. So an elevation counts as
-missing only if it was read as missing: a mark that "Input" doesn't list is taken for real ground.
-They're about runs that finish, and don't show that a valid input is accepted.
+**Where the proofs stop.** The rest begin once the files have been read, so an elevation counts as
+missing only if it was read as missing. They don't cover the wording of the report, including its
+use of the groups and its rounding of positions. They're about runs that finish, and don't show
+that a valid input is accepted.
 
 **Only tested:**
 - Reading the files and the command line.

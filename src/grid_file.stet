@@ -3,8 +3,9 @@ import ./input { InputLine, Mistake }
 import ./terrain { Terrain }
 
 // Sources mark a missing elevation by a number far below any land, such as ESRI's -9999 or SRTM's
-// -32768. Read as an elevation, it would be a pit that every sight line clears.
-const highest_default_mark = -9999
+// -32768. Read as an elevation, it would be a pit that every sight line clears. A header's mark
+// doesn't replace these, since a grid that's joined from two sources can hold both.
+const highest_void = -9999
 
 type Header { columns: Int? = none, rows: Int? = none, missing_mark: Int? = none }
 
@@ -76,7 +77,7 @@ fn set_once(edit field: Int?, description: Str, line: InputLine, value: Str) {
 }
 
 fn Header.is_missing(self, number: Int) -> Bool {
-  if @missing_mark is some(mark) { number == mark } else { number <= highest_default_mark }
+  number <= highest_void or number == @missing_mark
 }
 
 // A spreadsheet writes nothing between its tabs for an empty cell, and skipping that would move

@@ -11,13 +11,14 @@ test "a plain grid may have comments, blank lines, tabs, CR LF and a byte-order 
 
 test "a lone CR ends a row" { expect parse("1 2\r3 4\r").rows == [[1, 2], [3, 4]] }
 
-test "an ESRI header can choose the mark for a missing elevation" {
-  header = "ncols 2\nnrows 2\nxllcorner 7.5\nyllcorner -4.25\ncellsize 30\nNODATA_value -32768\n"
-  expect parse(header + "1 -32768\n-9999 4\n").rows == [[1, none], [-9999, 4]]
+test "an ESRI header can name one more mark for a missing elevation" {
+  header = "ncols 2\nnrows 2\nxllcorner 7.5\nyllcorner -4.25\ncellsize 30\nNODATA_value -999\n"
+  expect parse(header + "1 -999\n-9999 4\n").rows == [[1, none], [none, 4]]
 }
 
-test "-9999 is missing unless the header names another mark" {
-  expect parse(each("1 -9999", "ncols 2\n1 -9999")).rows == [[1, none]]
+test "-9999 is missing, whatever the header says" {
+  expect parse(each("1 -9999", "ncols 2\n1 -9999", "NODATA_value -32768\n1 -9999")).rows
+    == [[1, none]]
 }
 
 test "the voids of an SRTM or USGS tile are missing, though no header says so" {

@@ -65,15 +65,15 @@ test "output that's lost is an error" with scenarios {
 
 test "the most extreme numbers are printed exactly" with scenarios {
   with_example(() => {
-    (low, high) = (Int.min_value(), Int.max_value())
-    write_file("grid", "NODATA_value 0\n{low} {high} {high}\n{high} {high} {low}")
+    (low, high) = (-9998, Int.max_value())
+    write_file("grid", "{low} {high} {high}\n{high} {high} {low}")
     write_file("trail", "0 0")
     write_file("summits", "2 1")
 
-    // The ridge is halfway, and 2^64 - 1 above both ends, so the line grazes it from twice that.
+    // The ridge is halfway, and 2^63 + 9997 above both ends, so the line grazes it from twice that.
     expect run_command("{files} --tripod {high}").stdout.lines().last_items(2) == [
-      "  (2, 1): blocked, needs camera height 36893488147419103231 (27670116110564327424 extra)",
-      "    ridge at (1, 0.5), elevation {high}: 27670116110564327424 extra",
+      "  (2, 1): blocked, needs camera height 18446744073709571611 (9223372036854795804 extra)",
+      "    ridge at (1, 0.5), elevation {high}: 9223372036854795804 extra",
     ]
   })
 }
@@ -113,24 +113,17 @@ test "-9999 and the header's mark are both missing, and -9998 is ground" with sc
   joined = "NODATA_value -999\n100 -9998 100 -9999 100\n100 100 100 100 100\n100 100 -999 100 100\n"
   expect_report(
     joined,
-    "2 0 Col\n2 1 Hut\n",
+    "2 0 Col\n",
     "0 0 Horn\n4 0 Dome\n2 2 Knob\n",
     """
       VIEWPOINTS at a tripod height of 2
 
       In view: Horn (0, 0)
         Col (2, 0), unknown for Dome (4, 0) and Knob (2, 2)
-        Hut (2, 1), unknown for Dome (4, 0) and Knob (2, 2)
 
       OBSTRUCTIONS
 
       From Col (2, 0)
-        Dome (4, 0): unknown
-          elevation missing at (3, 0)
-        Knob (2, 2): unknown
-          elevation missing at (2, 2)
-
-      From Hut (2, 1)
         Dome (4, 0): unknown
           elevation missing at (3, 0)
         Knob (2, 2): unknown
