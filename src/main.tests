@@ -132,3 +132,22 @@ test "-9999 and the header's mark are both missing, and -9998 is ground" with sc
       """,
   )
 }
+
+test "an option that's given twice is refused, in any form and with any value" with scenarios {
+  (option, value, other) =
+    each(("--trail", "trail", "south"), ("--summits", "summits", "south"), ("--tripod", "2", "5"))
+  again = "{option}{each(" ", "=")}{each(value, other)}"
+  once = each("{files} --tripod 2", "--tripod=2 --summits=summits --trail=trail grid")
+  command_line = each("{once} {again}", "{again} {once}", "{again} {once} {again}")
+  with_example(() => {
+    write_file("south", "1 6 South top")
+    expect run_command(command_line) == refusal("{option} was given twice (see --help)")
+  })
+}
+
+test "a second grid is refused" with scenarios {
+  with_example(() => {
+    expect run_command("{files} --tripod 2 {each("grid", "-- grid")}")
+      == refusal("too many arguments for GRID: expected 1 (see --help)")
+  })
+}
