@@ -14,8 +14,6 @@
   ground is unknown. On a long line, that can round to a neighboring point that has an elevation.
 - **Should a grid have to end with a line break?** It needn't, so a file that's cut short inside its
   last number is accepted. Without `nrows`, so is one that's cut between rows.
-- **Should a second `--trail` or `--summits` be added, or refused?** The last of each option is
-  used, and the earlier file is left out without a word.
 
 ## Rules that must always hold
 1. I'm told that a summit is visible only if my sight line clears all the terrain on the way.
@@ -27,6 +25,7 @@
 6. Each of my trail points is listed once, under exactly the summits that are visible from it.
 7. If the ground under my sight line depends on an elevation of -9999 or lower, or on the header's
    mark, I'm never told that the summit is visible, or that some height will work.
+8. If I get a report, it covers every file that I named.
 
 ## Other rules
 - An elevation is "along a line" if the ground under the line depends on it. A line that runs along

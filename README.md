@@ -50,6 +50,8 @@ The exit code is 0 for any report, 2 for a mistake in the input, and 3 if output
   count from 0 at the grid's top left, even if a header gives map coordinates.
 - **The tripod height** is a whole number, 0 or more, in the elevations' unit.
 
+Each option is given once. A command line that repeats one is refused, even with the same value.
+
 The files are UTF-8, and a line ends with LF, CR LF, CR or any other Unicode line break. Blank
 lines, and lines that begin with `#`, are skipped.
 

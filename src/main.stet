@@ -73,7 +73,7 @@ fn main() -> u8 {
     last make_report returned text and io.printed() == text.bytes
   }
 
-  options = cli.read<Options>("viewpoints") catch e { return cli.report(e) }
+  options = cli.read<Options>("viewpoints", reject_repeats: true) catch e { return cli.report(e) }
   text = make_report(options) catch e {
     return io.report(2, "viewpoints: {system.unquoted_line(e.message)}")
   }
