@@ -113,17 +113,24 @@ test "-9999 and the header's mark are both missing, and -9998 is ground" with sc
   joined = "NODATA_value -999\n100 -9998 100 -9999 100\n100 100 100 100 100\n100 100 -999 100 100\n"
   expect_report(
     joined,
-    "2 0 Col\n",
+    "2 0 Col\n2 1 Hut\n",
     "0 0 Horn\n4 0 Dome\n2 2 Knob\n",
     """
       VIEWPOINTS at a tripod height of 2
 
       In view: Horn (0, 0)
         Col (2, 0), unknown for Dome (4, 0) and Knob (2, 2)
+        Hut (2, 1), unknown for Dome (4, 0) and Knob (2, 2)
 
       OBSTRUCTIONS
 
       From Col (2, 0)
+        Dome (4, 0): unknown
+          elevation missing at (3, 0)
+        Knob (2, 2): unknown
+          elevation missing at (2, 2)
+
+      From Hut (2, 1)
         Dome (4, 0): unknown
           elevation missing at (3, 0)
         Knob (2, 2): unknown
@@ -150,4 +157,78 @@ test "a second grid is refused" with scenarios {
     expect run_command("{files} --tripod 2 {each("grid", "-- grid")}")
       == refusal("too many arguments for GRID: expected 1 (see --help)")
   })
+}
+
+test "a long line names the point that's missing, and not its neighbor" with scenarios {
+  expect_report(
+    "{"100 ".repeat(202)}\n100 ? {"100 ".repeat(199)}900\n",
+    "0 0 Hut\n",
+    "201 1 Horn\n",
+    """
+      VIEWPOINTS at a tripod height of 2
+
+      No summit in view
+        Hut (0, 0), unknown for Horn (201, 1)
+
+      OBSTRUCTIONS
+
+      From Hut (0, 0)
+        Horn (201, 1): unknown
+          elevation missing at (1, 1)
+
+      """,
+  )
+}
+
+test "of two missing points at a crossing, the one nearer the top left is named" with scenarios {
+  expect_report(
+    "10 ? 10 10\n10 ? 10 10\n10 10 10 10\n",
+    "0 0 Hut\n0 1 Cave\n0 2 Lake\n",
+    "3 1 Horn\n",
+    """
+      VIEWPOINTS at a tripod height of 2
+
+      No summit in view
+        Hut (0, 0), unknown for Horn (3, 1)
+        Cave (0, 1), unknown for Horn (3, 1)
+        Lake (0, 2), unknown for Horn (3, 1)
+
+      OBSTRUCTIONS
+
+      From Hut (0, 0)
+        Horn (3, 1): unknown
+          elevation missing at (1, 0)
+
+      From Cave (0, 1)
+        Horn (3, 1): unknown
+          elevation missing at (1, 1)
+
+      From Lake (0, 2)
+        Horn (3, 1): unknown
+          elevation missing at (1, 1)
+
+      """,
+  )
+}
+
+test "a gap is named by its grid point, while a ridge stays between grid points" with scenarios {
+  expect_report(
+    "10 40 10 10 10\n10 40 10 ? 30\n",
+    "0 0 Hut\n",
+    "4 1 Horn\n",
+    """
+      VIEWPOINTS at a tripod height of 2
+
+      No summit in view
+        Hut (0, 0)
+
+      OBSTRUCTIONS
+
+      From Hut (0, 0)
+        Horn (4, 1): blocked, height unknown (at least 32 extra)
+          ridge at (1, 0.25), elevation 40: 32 extra
+          elevation missing at (3, 1)
+
+      """,
+  )
 }
