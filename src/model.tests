@@ -6,8 +6,9 @@ import ./terrain { Terrain }
 pub type Pair = (Int, Int)
 pub type Side = Int where 1 <= it <= 6
 
-// The line meets an edge at `done / whole` of its way, where the ground is `ground / whole`.
-data Meeting { done: Int, whole: Int, ground: Int? }
+// The line meets an edge at `done / whole` of its way, where the ground is `ground / whole`. That
+// depends on `points`, which are the edge's two ends, or else the one that the line goes through.
+data Meeting { done: Int, whole: Int, ground: Int?, points: List<Pair> }
 
 fn cross(a: Pair, b: Pair) -> Int { a.0 * b.1 - a.1 * b.0 }
 
@@ -27,9 +28,14 @@ fn meetings(rows: [List<Int?>], start: Pair, end: Pair) -> List<Meeting> {
         if whole == 0 and cross(offset, way) == 0 {
           length = way.0 * way.0 + way.1 * way.1
           reach = offset.0 * way.0 + offset.1 * way.1
-          found.push(Meeting { done: reach, whole: length, ground: near.map(z => z * length) })
+          ground = near.map(z => z * length)
+          found.push(Meeting { done: reach, whole: length, ground, points: [(x, y)] })
         } else if whole > 0 and 0 <= along <= whole {
-          found.push(Meeting { done, whole, ground: blend(near, whole - along, far, along) })
+          var points = List<Pair>()
+          if along < whole { points.push((x, y)) }
+          if along > 0 { points.push((x + edge.0, y + edge.1)) }
+          ground = blend(near, whole - along, far, along)
+          found.push(Meeting { done, whole, ground, points })
         }
       }
     }
@@ -83,7 +89,7 @@ pub fn crests(rows: [List<Int?>], start: Pair, end: Pair, tripod: Int) -> List<C
 
   // An edge that a camera on the ground looks along is listed by its middle.
   if in_order.is_empty() and start != end {
-    in_order.push(Meeting { done: 1, whole: 2, ground: base + summit })
+    in_order.push(Meeting { done: 1, whole: 2, ground: base + summit, points: [start, end] })
   }
 
   var found = List<Crest>()
@@ -110,7 +116,10 @@ pub fn gap(rows: [List<Int?>], start: Pair, end: Pair) -> (F64, F64)? {
   }
 
   missing = meetings(rows, start, end).filter(at => at.ground is none)
-  (try missing.min_by(at => ratio(at.done, at.whole))).position(start, end)
+  first = try missing.min_by(at => ratio(at.done, at.whole))
+  candidates = first.points.filter(((x, y)) => rows[y][x] is none)
+  (column, row) = try candidates.min_by(((x, y)) => x * x + y * y)
+  (F64(column), F64(row))
 }
 
 // The elevations are close together, so that many lines graze.

@@ -1,7 +1,7 @@
 // Decides whether a camera at the start of a line sees the ground at its end.
 import ./crossings { Fraction, Line }
 import ./surface
-import ./terrain { Spot, Terrain }
+import ./terrain { Point, Spot, Terrain }
 import ./visibility { Part, is_in_view, is_mapped, is_obstructed }
 
 part proofs/sight
@@ -41,8 +41,11 @@ spec fn Ridge.is_real(self, terrain: Terrain, line: Line) -> Bool {
 }
 
 spec fn is_gap(terrain: Terrain, line: Line, spot: Spot) -> Bool {
-  any part: Part {
-    part.is_on_line() and part.is_at(line, spot) and not part.has_ground(terrain, line)
+  any point: Point {
+    spot.x == point.column * spot.scale
+      and spot.y == point.row * spot.scale
+      and not surface.is_known(terrain, point.column, point.row)
+      and any part: Part { part.is_on_line() and part.depends_on(line, point) }
   }
 }
 
@@ -77,7 +80,7 @@ pub fn look(terrain: Terrain, line: Line, tripod: Height) -> Verdict {
       and every ridge in ridges { ridge.camera_height <= height }
   }
 
-  // Where an elevation is said to be missing, the line does pass, and the ground is missing.
+  // A grid point that's said to be missing really is, and the ground under the line depends on it.
   claim if result is :unknown(gap) | :blocked_with_gap(_, _, gap) { is_gap(terrain, line, gap) }
 
   proof missing_ends_are_gaps(terrain, line)

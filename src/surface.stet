@@ -65,6 +65,15 @@ pub spec fn has_ground(terrain: Terrain, x: Int, y: Int, scale: Int) -> Bool {
   triangle.has_corners(terrain, triangle.weights(x, y, scale))
 }
 
+// Whether the elevation at `column` and `row` has any weight in the ground here.
+pub spec fn depends_on(column: Int, row: Int, x: Int, y: Int, scale: Int) -> Bool {
+  triangle = triangle_at(x, y, scale)
+  weights = triangle.weights(x, y, scale)
+  (weights.top_left != 0 and column == triangle.column and row == triangle.row)
+    or (weights.bottom_right != 0 and column == triangle.column + 1 and row == triangle.row + 1)
+    or (weights.third != 0 and column == triangle.third_column() and row == triangle.third_row())
+}
+
 // The ground's elevation times the scale. This means nothing unless `has_ground`.
 pub spec fn ground(terrain: Terrain, x: Int, y: Int, scale: Int) -> Int {
   triangle = triangle_at(x, y, scale)

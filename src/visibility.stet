@@ -2,7 +2,7 @@
 // the way along a line, and not just of the crossings that the code tests. None of this runs.
 import ./crossings { Line }
 import ./surface
-import ./terrain { Spot, Terrain }
+import ./terrain { Point, Spot, Terrain }
 
 part proofs/visibility
 
@@ -24,6 +24,10 @@ pub spec fn Part.is_at(self, line: Line, spot: Spot) -> Bool {
 
 pub spec fn Part.has_ground(self, terrain: Terrain, line: Line) -> Bool {
   surface.has_ground(terrain, @x(line), @y(line), @whole)
+}
+
+pub spec fn Part.depends_on(self, line: Line, point: Point) -> Bool {
+  surface.depends_on(point.column, point.row, @x(line), @y(line), @whole)
 }
 
 // How far the sight line from a camera at `height` passes above the ground here, times `whole`.
