@@ -10,8 +10,6 @@
 - **Does the Earth's curve count?** The spec gives no distances, so sight lines are straight over a
   flat Earth. The real curve hides about 2 m more at the middle of a 10 km line, and 50 m at 50 km.
   So a 100 m hill across 50 km of plain is called visible, though it's below the horizon.
-- **Should the report name the grid point that's missing?** It names the spot on the line where the
-  ground is unknown. On a long line, that can round to a neighboring point that has an elevation.
 - **Should a grid have to end with a line break?** It needn't, so a file that's cut short inside its
   last number is accepted. Without `nrows`, so is one that's cut between rows.
 
@@ -26,13 +24,15 @@
 7. If the ground under my sight line depends on an elevation of -9999 or lower, or on the header's
    mark, I'm never told that the summit is visible, or that some height will work.
 8. If I get a report, it covers every file that I named.
+9. A grid point that the report calls missing really is missing, and the ground under that sight
+   line depends on it.
 
 ## Other rules
 - An elevation is "along a line" if the ground under the line depends on it. A line that runs along
   an edge, or through a grid point, doesn't depend on the corners to either side.
-- Only one missing elevation is named for a line: the trail point's, or else the summit's, or else
-  the first crossing without ground, counting from the camera. With an end missing, no ridge is
-  listed.
+- Only one missing grid point is named for a line: the trail point, or else the summit, or else one
+  at the first crossing without ground, counting from the camera. If that crossing depends on two,
+  it's the one nearer the grid's top left. With an end missing, no ridge is listed.
 - A grid whose header gives two different values for `ncols`, `nrows` or `NODATA_value` is refused.
 - Tabs may separate a grid's elevations, but a grid is refused if they leave an empty cell before an
   elevation, as a leading tab, two tabs together or a line of only tabs does. In the trail and the

@@ -27,9 +27,9 @@ That prints:
 
     From Car park (0, 6)
       Horn (7, 1): unknown
-        elevation missing at (2.33, 4.33)
+        elevation missing at (3, 5)
       Dome (7, 5): unknown
-        elevation missing at (3, 5.57)
+        elevation missing at (3, 5)
 
     From Under the wall (3, 1)
       Horn (7, 1): blocked, needs camera height 5 (3 extra)
@@ -71,8 +71,11 @@ camera outward, each with the extra height for that ridge alone. A ridge's posit
 line crosses the edge that takes the greatest whole camera height to see over. If several take the
 same whole height, it's the one nearest the camera, even if a later one takes a fraction more.
 
-Positions and elevations are shown to two decimal places, but verdicts and heights use exact
+A ridge's position and elevation are shown to two decimal places, but verdicts and heights use exact
 arithmetic.
+
+"Elevation missing at" gives the column and row of a missing grid point that the ground under the
+line depends on. A line names only one, though it may depend on more.
 
 ## Limits
 - **Any other mark for a missing elevation,** such as -999 or 32767, is read as ground unless the
@@ -99,8 +102,8 @@ arithmetic.
   height, or the lower bound.
 - Each ridge's position is on the line, between its ends, and has the elevation that's given. The
   ground there reaches the sight line, and the ridge's height is the smallest that clears that spot.
-- Where an elevation is said to be missing, the line does pass, and the ground there depends on a
-  grid point that's missing.
+- A grid point that's said to be missing has no elevation, and the ground under the line depends on
+  it.
 
 **The survey** (src/survey.stet and src/main.stet):
 - The code that words the report is given every trail point that was read, in order, each with those
@@ -117,8 +120,8 @@ that a valid input is accepted.
 **Only tested:**
 - Reading the files and the command line.
 - Where one ridge ends and the next begins, that none is left out, their order, and which spot each
-  is listed by. Also which missing elevation is named. These, and the verdicts, are compared with a
-  slow model on every line of random grids (src/sight_model.tests).
+  is listed by. Also which of a line's missing points is named. These, and the verdicts, are
+  compared with a slow model on every line of random grids (src/sight_model.tests).
 - The report's text, its rounding, and the order of groups that have equally many summits.
   src/read_back.tests runs the command on random files, reads the report back, and compares all that
   it says with that model. Its grids are at most 6 by 6.

@@ -17,9 +17,9 @@ OBSTRUCTIONS
 
 From Car park (0, 6)
   Horn (7, 1): unknown
-    elevation missing at (2.33, 4.33)
+    elevation missing at (3, 5)
   Dome (7, 5): unknown
-    elevation missing at (3, 5.57)
+    elevation missing at (3, 5)
 
 From Under the wall (3, 1)
   Horn (7, 1): blocked, needs camera height 5 (3 extra)

@@ -110,16 +110,15 @@ pub fn crests(rows: [List<Int?>], start: Pair, end: Pair, tripod: Int) -> List<C
 }
 
 // Returns the column and row of the missing elevation that's named, if there is one.
-pub fn gap(rows: [List<Int?>], start: Pair, end: Pair) -> (F64, F64)? {
+pub fn gap(rows: [List<Int?>], start: Pair, end: Pair) -> Pair? {
   for (column, row) in [start, end] {
-    if rows[row][column] is none { return (F64(column), F64(row)) }
+    if rows[row][column] is none { return (column, row) }
   }
 
   missing = meetings(rows, start, end).filter(at => at.ground is none)
   first = try missing.min_by(at => ratio(at.done, at.whole))
   candidates = first.points.filter(((x, y)) => rows[y][x] is none)
-  (column, row) = try candidates.min_by(((x, y)) => x * x + y * y)
-  (F64(column), F64(row))
+  candidates.min_by(((x, y)) => x * x + y * y)
 }
 
 // The elevations are close together, so that many lines graze.

@@ -11,7 +11,7 @@ data Member { point: Text, unknown: List<Text> }
 data Hindered { point: Text, obstructions: List<Obstruction> = [] }
 
 // The verdict is in the model's words.
-data Obstruction { summit: Text, verdict: Text, crests: List<Crest> = [], gap: (F64, F64)? = none }
+data Obstruction { summit: Text, verdict: Text, crests: List<Crest> = [], gap: Pair? = none }
 
 // Returns what stands for each * in the pattern, or none if the line doesn't fit it.
 fn fields(line: Str, pattern: Str) -> List<Text>? {
@@ -105,7 +105,7 @@ fn Obstruction.read_detail(edit self, line: Str, tripod: Int) {
     })
   } else {
     some([x, y]) = fields(line, "    elevation missing at (*, *)") else panic("can't read {line}")
-    @gap = (decimal(x), decimal(y))
+    @gap = (whole(x), whole(y))
   }
 }
 
@@ -127,8 +127,7 @@ fn Scene.obstruction(self, point: Stop, summit: Stop, tripod: Int) -> Obstructio
       elevation: to_hundredths(crest.elevation),
       camera_height: crest.camera_height,
     }),
-    gap: model.gap(@rows, point.at, summit.at)
-      .map(at => (to_hundredths(at.0), to_hundredths(at.1))),
+    gap: model.gap(@rows, point.at, summit.at),
   }
 }
 

@@ -2,7 +2,7 @@
 import ./places { Place }
 import ./sight { Height, Ridge, Verdict }
 import ./survey { Combination, Viewpoint }
-import ./terrain { Scale, Spot }
+import ./terrain { Point, Scale, Spot }
 
 pub fn text(viewpoints: [Viewpoint], summits: [Place], tripod: Height) -> Text {
   var report = "VIEWPOINTS at a tripod height of {tripod}\n"
@@ -73,8 +73,8 @@ fn add_ridges(edit report: Text, ridges: [Ridge], tripod: Height) {
   }
 }
 
-fn add_gap(edit report: Text, gap: Spot) {
-  report.add("    elevation missing at {position(gap)}\n")
+fn add_gap(edit report: Text, gap: Point) {
+  report.add("    elevation missing at ({gap.column}, {gap.row})\n")
 }
 
 fn position(spot: Spot) -> Text {

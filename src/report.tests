@@ -1,4 +1,4 @@
-import ./terrain { Point, Terrain }
+import ./terrain { Terrain }
 
 fn at(column: Size, name: Str) -> Place { Place { point: Point { column, row: 0 }, name } }
 

@@ -13,13 +13,13 @@ pub type Height = Int where it >= 0, "can't be negative"
 // `crest.scale`.
 pub data Ridge { crest: Spot, ground: i128, camera_height: i128 }
 
-// A gap is the first spot found where the ground is missing, looking at the line's ends first.
-// Anything could stand there, so a line with a gap has no height that's known to work.
+// A gap is the first missing grid point that the line is found to depend on, looking at its ends
+// first. Anything could stand there, so a line with a gap has no height that's known to work.
 pub type Verdict =
   | visible
   | blocked(camera_height: i128, ridges: List<Ridge>)
-  | blocked_with_gap(lower_bound: i128, ridges: List<Ridge>, gap: Spot)
-  | unknown(gap: Spot)
+  | blocked_with_gap(lower_bound: i128, ridges: List<Ridge>, gap: Point)
+  | unknown(gap: Point)
 
 spec fn Verdict.ridges(self) -> [Ridge] {
   match self {
@@ -40,13 +40,9 @@ spec fn Ridge.is_real(self, terrain: Terrain, line: Line) -> Bool {
   }
 }
 
-spec fn is_gap(terrain: Terrain, line: Line, spot: Spot) -> Bool {
-  any point: Point {
-    spot.x == point.column * spot.scale
-      and spot.y == point.row * spot.scale
-      and not surface.is_known(terrain, point.column, point.row)
-      and any part: Part { part.is_on_line() and part.depends_on(line, point) }
-  }
+spec fn is_gap(terrain: Terrain, line: Line, point: Point) -> Bool {
+  not surface.is_known(terrain, point.column, point.row)
+    and any part: Part { part.is_on_line() and part.depends_on(line, point) }
 }
 
 pub fn look(terrain: Terrain, line: Line, tripod: Height) -> Verdict {
@@ -84,17 +80,16 @@ pub fn look(terrain: Terrain, line: Line, tripod: Height) -> Verdict {
   claim if result is :unknown(gap) | :blocked_with_gap(_, _, gap) { is_gap(terrain, line, gap) }
 
   proof missing_ends_are_gaps(terrain, line)
-  base =
-    terrain.elevation(line.start.column, line.start.row) else return :unknown(line.start.spot())
-  summit = terrain.elevation(line.end.column, line.end.row) else return :unknown(line.end.spot())
+  base = terrain.elevation(line.start.column, line.start.row) else return :unknown(line.start)
+  summit = terrain.elevation(line.end.column, line.end.row) else return :unknown(line.end)
 
-  var camera_height: i128 = tripod, gap: Spot? = none
+  var camera_height: i128 = tripod, gap: Point? = none
   var ridges = List<Ridge>(), is_on_ridge = false
   crossings = line.crossings()
   for at, fraction in crossings {
     invariant (gap is none)
       == every each in crossings[..at] { part_of(each).has_ground(terrain, line) }
-    invariant if gap is some(spot) { is_gap(terrain, line, spot) }
+    invariant if gap is some(point) { is_gap(terrain, line, point) }
     invariant every each in crossings[..at] { least_height(terrain, line, each) <= camera_height }
     invariant camera_height == tripod
       or any each in crossings[..at] { least_height(terrain, line, each) == camera_height }
@@ -107,8 +102,8 @@ pub fn look(terrain: Terrain, line: Line, tripod: Height) -> Verdict {
 
     spot = line.spot_at(fraction)
     prove spot.x == part_of(fraction).x(line) and spot.y == part_of(fraction).y(line)
-    ground = terrain.ground_at(spot) else {
-      if gap is none { gap = spot }
+    ground = terrain.ground_at(spot) catch missing {
+      if gap is none { gap = missing.point }
       is_on_ridge = false
       continue
     }
@@ -137,8 +132,8 @@ pub fn look(terrain: Terrain, line: Line, tripod: Height) -> Verdict {
   }
 
   is_blocked = camera_height > tripod
-  if gap is some(spot) {
-    if is_blocked { :blocked_with_gap(camera_height, ridges, spot) } else { :unknown(spot) }
+  if gap is some(point) {
+    if is_blocked { :blocked_with_gap(camera_height, ridges, point) } else { :unknown(point) }
   } else {
     if is_blocked { :blocked(camera_height, ridges) } else { :visible }
   }

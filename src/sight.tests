@@ -1,4 +1,4 @@
-import ./terrain { Point }
+fn at(column: Size, row: Size) -> Point { Point { column, row } }
 
 // Looks from the top left of a grid to its bottom right.
 fn across(rows: List<List<Int?>>, tripod: Height) -> Verdict {
@@ -52,9 +52,9 @@ test "of two spots that need the same whole height, the nearer one is listed" {
 }
 
 test "a missing elevation at either end or between them is unknown" {
-  expect across([[none, 0, 9]], 50) == :unknown(Spot { x: 0, y: 0, scale: 1 })
-  expect across([[0, none, 9]], 50) == :unknown(Spot { x: 2, y: 0, scale: 2 })
-  expect across([[0, 0, none]], 50) == :unknown(Spot { x: 2, y: 0, scale: 1 })
+  expect across([[none, 0, 9]], 50) == :unknown(at(0, 0))
+  expect across([[0, none, 9]], 50) == :unknown(at(1, 0))
+  expect across([[0, 0, none]], 50) == :unknown(at(2, 0))
   expect across([[none]], 50) is :unknown(_)
 }
 
@@ -62,6 +62,20 @@ test "a missing corner counts only if the line enters its triangle" {
   expect across([[0, none], [none, 9]], 1) == :visible
   expect across([[0, none, 0], [0, 0, 9]], 1) is :unknown(_)
   expect across([[0, 0, none], [none, 0, 9]], 1) == :visible
+}
+
+test "of two missing ends of an edge, the top left one is named, from either side" {
+  // The lines cross a vertical edge, a horizontal one and a diagonal.
+  cases: List<(List<List<Int?>>, Point, Point, Point)> = [
+    ([[0, none, 0], [0, none, 0]], at(0, 0), at(2, 1), at(1, 0)),
+    ([[0, 0], [none, none], [0, 0]], at(0, 0), at(1, 2), at(0, 1)),
+    ([[none, 0], [0, none]], at(0, 1), at(1, 0), at(0, 0)),
+  ]
+
+  for (rows, a, b, gap) in cases {
+    line = each(Line { start: a, end: b }, Line { start: b, end: a })
+    expect look(Terrain { rows }, line, 1) == :unknown(gap)
+  }
 }
 
 test "a known ridge blocks a line that has a gap, and the gap ends the ridge" {

@@ -1,16 +1,15 @@
 // Compares `look` with the slow model, on every line in a grid.
 import ./crossings { Line }
-import ./model { Crest, Side, random_terrain, ratio }
+import ./model { Crest, Pair, Side, random_terrain, ratio }
 import ./sight
 import ./terrain { Point, Terrain }
 
 type Tripod = Int where 0 <= it <= 4
 
-fn gap_in(verdict: sight.Verdict) -> (F64, F64)? {
+fn gap_in(verdict: sight.Verdict) -> Pair? {
   match verdict {
     :visible | :blocked(_, _) => none
-    :unknown(gap) | :blocked_with_gap(_, _, gap) =>
-      (ratio(gap.x, gap.scale), ratio(gap.y, gap.scale))
+    :unknown(gap) | :blocked_with_gap(_, _, gap) => (gap.column, gap.row)
   }
 }
 

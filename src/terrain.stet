@@ -14,7 +14,8 @@ pub data Spot { x: Int, y: Int, scale: Scale } where x >= 0, y >= 0
 // An elevation is none where it's missing.
 pub data Terrain { rows: List<List<Int?>> }
 
-pub fn Point.spot(self) -> Spot { Spot { x: @column, y: @row, scale: 1 } }
+// The ground that was asked for depends on this grid point, which has no elevation.
+pub data Missing { point: Point }
 
 // Returns none if that's off the grid.
 pub fn Terrain.point_at(self, column: Int, row: Int) -> Point? {
@@ -30,27 +31,33 @@ pub fn Terrain.elevation(self, column: Int, row: Int) -> Int? {
   try elevations.get(column)
 }
 
-// Returns the ground's elevation times `spot.scale`, or none if it depends on a missing elevation.
-pub fn Terrain.ground_at(self, spot: Spot) -> i128? {
-  claim (result is not none) == surface.has_ground(self, spot.x, spot.y, spot.scale)
-  claim if result is some(ground) { ground == surface.ground(self, spot.x, spot.y, spot.scale) }
+// Returns the ground's elevation times `spot.scale`. If that depends on missing elevations, it
+// fails with the one that's nearest the top left.
+pub fn Terrain.ground_at(self, spot: Spot) -> i128 {
+  claim succeeds == surface.has_ground(self, spot.x, spot.y, spot.scale)
+  claim if succeeds { result == surface.ground(self, spot.x, spot.y, spot.scale) }
+  claim if fails Missing { point } {
+    not surface.is_known(self, point.column, point.row)
+      and surface.depends_on(point.column, point.row, spot.x, spot.y, spot.scale)
+  }
 
   (column, row) = (spot.x / spot.scale, spot.y / spot.scale)
   (right, down) = (spot.x % spot.scale, spot.y % spot.scale)
 
-  top_left = try @share(column, row, spot.scale - max(right, down))
-  bottom_right = try @share(column + 1, row + 1, min(right, down))
+  top_left = @share(column, row, spot.scale - max(right, down))
   third_corner = if right >= down {
-    try @share(column + 1, row, right - down)
+    @share(column + 1, row, right - down)
   } else {
-    try @share(column, row + 1, down - right)
+    @share(column, row + 1, down - right)
   }
 
-  top_left + bottom_right + third_corner
+  bottom_right = @share(column + 1, row + 1, min(right, down))
+  top_left + third_corner + bottom_right
 }
 
 // Returns what one corner adds to the ground at a spot. A corner with no weight may be missing.
-fn Terrain.share(self, column: Int, row: Int, weight: Int) -> i128? {
+fn Terrain.share(self, column: Int, row: Int, weight: Int) -> i128 {
   if weight == 0 { return 0 }
-  i128(try @elevation(column, row)) * weight
+  elevation = @elevation(column, row) else fail Missing { point: Point { column, row } }
+  i128(elevation) * weight
 }

@@ -39,13 +39,12 @@ proof fn crest_is_real(terrain: Terrain, line: Line, fraction: Fraction, ridge: 
 }
 
 proof fn missing_ends_are_gaps(terrain: Terrain, line: Line) {
-  claim is_gap(terrain, line, line.start.spot())
+  claim is_gap(terrain, line, line.start)
     or surface.is_known(terrain, line.start.column, line.start.row)
-  claim is_gap(terrain, line, line.end.spot())
-    or surface.is_known(terrain, line.end.column, line.end.row)
+  claim is_gap(terrain, line, line.end) or surface.is_known(terrain, line.end.column, line.end.row)
 
-  prove Part { done: 0, whole: 1 }.is_at(line, line.start.spot())
-  prove Part { done: 1, whole: 1 }.is_at(line, line.end.spot())
+  prove Part { done: 0, whole: 1 }.depends_on(line, line.start)
+  prove Part { done: 1, whole: 1 }.depends_on(line, line.end)
 }
 
 proof fn floor_bound(n: Int, divisor: Int, limit: Int) {
