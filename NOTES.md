@@ -1,17 +1,7 @@
 # Notes
 
 ## Open questions about the spec
-- **Which diagonal splits a square?** The spec doesn't say, and the choice can change a verdict.
-  Every square is split from its top left corner to its bottom right one.
-- **What is a viewpoint "for a combination of summits"?** Each trail point is listed once, under
-  exactly the summits that it sees. So a point that sees A, B and C isn't repeated under A and B.
-- **Is the trail between two trail points searched?** No, only the given points are. They and the
-  summits lie on grid points, and the tripod height is a whole number, like the elevations.
-- **Does the Earth's curve count?** The spec gives no distances, so sight lines are straight over a
-  flat Earth. The real curve hides about 2 m more at the middle of a 10 km line, and 50 m at 50 km.
-  So a 100 m hill across 50 km of plain is called visible, though it's below the horizon.
-- **Should a grid have to end with a line break?** It needn't, so a file that's cut short inside its
-  last number is accepted. Without `nrows`, so is one that's cut between rows.
+None.
 
 ## Rules that must always hold
 1. I'm told that a summit is visible only if my sight line clears all the terrain on the way.
@@ -35,8 +25,7 @@
   it's the one nearer the grid's top left. With an end missing, no ridge is listed.
 - A grid whose header gives two different values for `ncols`, `nrows` or `NODATA_value` is refused.
 - Tabs may separate a grid's elevations, but a grid is refused if they leave an empty cell before an
-  elevation, as a leading tab, two tabs together or a line of only tabs does. In the trail and the
-  summits, tabs are just spacing.
+  elevation, as a leading tab, two tabs together or a line of only tabs does.
 - A tripod height of 0 is allowed. From there, a line to a neighboring grid point lies on the
   ground, so it's blocked. That ridge is listed by the line's middle.
 - A summit is visible from its own grid point at any height, unless its elevation is missing.

@@ -58,7 +58,7 @@ lines, and lines that begin with `#`, are skipped.
 ## Reading the report
 Each grid square is two flat triangles, split from top left to bottom right. A sight line runs
 straight from the camera to the ground at the summit, so the Earth's curve is left out. Each trail
-point is listed under exactly the summits that it sees, and each other summit is one of these:
+point is listed once, under exactly the summits that it sees, and each other summit is one of these:
 
 | Verdict | Meaning |
 |-|-|
@@ -82,6 +82,16 @@ line depends on. A line names only one, though it may depend on more.
   header names it, and can give a view that isn't there.
 - **Ground can't lie below -9998.** A grid that really goes so low has to be raised by a constant,
   which changes no verdict. Raise only the real elevations, and leave the marks as they are.
+- **The Earth is flat.** Its real curve lifts the ground at the middle of a line by about 2 m on a
+  10 km line, 50 m on a 50 km one and 200 m on a 100 km one. So a 100 m hill across 50 km of plain
+  is called visible, though it's below the horizon.
+- **Only the listed trail points are tried,** so a view between two of them is missed.
+- **Every square is split from top left to bottom right.** The other diagonal could give another
+  verdict.
+- **A grid needn't end with a line break,** so one that's cut short inside its last number is
+  accepted. Without `nrows`, so is one that's cut between rows.
+- **Tabs in the trail and the summits are just spacing.** So if a spreadsheet's row has an empty
+  coordinate and a name that begins with a number, that number is read as a coordinate.
 
 ## What's proved
 **The grid** (src/grid_file.stet and src/main.stet):
