@@ -132,6 +132,7 @@ that a valid input is accepted.
 - Where one ridge ends and the next begins, that none is left out, their order, and which spot each
   is listed by. Also which of a line's missing points is named. These, and the verdicts, are
   compared with a slow model on every line of random grids (src/sight_model.tests).
+- That raising a grid by a constant changes no verdict.
 - The report's text, its rounding, and the order of groups that have equally many summits.
   src/read_back.tests runs the command on random files, reads the report back, and compares all that
   it says with that model. Its grids are at most 6 by 6.

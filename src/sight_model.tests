@@ -87,3 +87,15 @@ test "whatever stands in a gap, what I was told stays true" (seed: u64, filling:
     }
   }
 }
+
+test "raising the whole grid by a constant changes no verdict" (
+  seed: u64,
+  rise: i32,
+  tripod: Tripod,
+) {
+  terrain = random_terrain(seed, 5, 5, true)
+  raised = Terrain { rows: terrain.rows.map(row => row.map(z => z.map(level => level + rise))) }
+  for line in all_lines(5, 5) {
+    expect summary(sight.look(raised, line, tripod)) == summary(sight.look(terrain, line, tripod))
+  }
+}
