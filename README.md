@@ -82,6 +82,7 @@ line depends on. A line names only one, though it may depend on more.
   header names it, and can give a view that isn't there.
 - **Ground can't lie below -9998.** A grid that really goes so low has to be raised by a constant,
   which changes no verdict. Raise only the real elevations, and leave the marks as they are.
+- **A number that doesn't fit in 64 bits is refused,** even if it's meant as a mark.
 - **The Earth is flat.** Its real curve lifts the ground at the middle of a line by about 2 m on a
   10 km line, 50 m on a 50 km one and 200 m on a 100 km one. So a 100 m hill across 50 km of plain
   is called visible, though it's below the horizon.
@@ -122,13 +123,13 @@ line depends on. A line names only one, though it may depend on more.
   those with the most summits come first, and each keeps its points in trail order.
 - If a survey ends with exit code 0, its whole report was printed, and nothing else.
 
-**Where the proofs stop.** The rest begin once the files have been read, so an elevation counts as
-missing only if it was read as missing. They don't cover the wording of the report, including its
-use of the groups and its rounding of positions. They're about runs that finish, and don't show
-that a valid input is accepted.
+**Where the proofs stop.** Apart from the rule about the grid, they begin once the files have been
+read, so an elevation counts as missing only if it was read as missing. They don't cover the wording
+of the report, including its use of the groups and its rounding of ridges. They're about runs that
+finish, and don't show that a valid input is accepted.
 
 **Only tested:**
-- Reading the files and the command line.
+- The rest of reading the files, and the command line, including that a repeated option is refused.
 - Where one ridge ends and the next begins, that none is left out, their order, and which spot each
   is listed by. Also which of a line's missing points is named. These, and the verdicts, are
   compared with a slow model on every line of random grids (src/sight_model.tests).

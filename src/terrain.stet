@@ -44,6 +44,7 @@ pub fn Terrain.ground_at(self, spot: Spot) -> i128 {
   (column, row) = (spot.x / spot.scale, spot.y / spot.scale)
   (right, down) = (spot.x % spot.scale, spot.y % spot.scale)
 
+  // The order of the corners decides which missing one is named.
   top_left = @share(column, row, spot.scale - max(right, down))
   third_corner = if right >= down {
     @share(column + 1, row, right - down)
