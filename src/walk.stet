@@ -20,12 +20,33 @@ pub type Outlook = in_view | in_reach(height: i128) | hidden(easiest: Easiest?) 
 
 pub data Stretch { run: Run, outlook: Outlook }
 
-pub fn stretches(terrain: Terrain, steps: [Step], summit: Point, camera: Camera) -> List<Stretch> {
-  sightings =
-    steps.map(step => look(terrain, Line { start: step.place.point, end: summit }, camera))
-  runs.split(sightings.map(sighting => sighting.kind))
-    .map(run => { Stretch { run, outlook: outlook(sightings, run) } })
+// What the walk sees of one summit. `is_in_view` has an entry for each step in turn.
+pub data View { stretches: List<Stretch>, is_in_view: List<Bool> }
+
+// `in_view` has an entry for each summit in turn.
+pub data Best { run: Run, in_view: List<Bool> }
+
+pub fn view(terrain: Terrain, steps: [Step], summit: Point, camera: Camera) -> View {
+  sightings = steps.map(step => {
+    look(terrain, Line { start: step.place.point, end: summit }, camera)
+  })
+
+  kinds = sightings.map(sighting => sighting.kind)
+  View {
+    stretches: runs.split(kinds).map(run => Stretch { run, outlook: outlook(sightings, run) }),
+    is_in_view: kinds.map(kind => kind == :in_view),
+  }
 }
+
+// Of the runs of steps that see the same summits, returns the one with the most summits, then the
+// most steps, then the earliest. Returns none if no step sees a summit.
+pub fn best(views: [View], step_count: Size) -> Best? {
+  seen = List.filled_by(step_count, step => views.map(each => each.is_in_view[step]))
+  run = try runs.split(seen).max_by(each => (summit_count(seen[each.first]), each.size()))
+  if summit_count(seen[run.first]) == 0 { none } else { Best { run, in_view: seen[run.first] } }
+}
+
+fn summit_count(in_view: [Bool]) -> Int { in_view.count(is_visible => is_visible) }
 
 fn look(terrain: Terrain, line: Line, camera: Camera) -> Sighting {
   match sight.look(terrain, line, camera.tripod) {

@@ -6,7 +6,7 @@ fn at(column: Size) -> Point { Point { column, row: 0 } }
 fn walked(elevations: List<Int?>, columns: [Size], reach: Height) -> List<Stretch> {
   steps = columns.map(column => Step { place: Place { point: at(column), name: "" }, distance: 0 })
   summit = at(elevations.size - 1)
-  stretches(Terrain { rows: [elevations] }, steps, summit, Camera { tripod: 2, reach })
+  view(Terrain { rows: [elevations] }, steps, summit, Camera { tripod: 2, reach }).stretches
 }
 
 fn stretch(first: Size, last: Size, outlook: Outlook) -> Stretch {
@@ -46,3 +46,24 @@ test "a step or a summit with no elevation is unknown" {
   expect walked([none, 50, 10], [0], 9) == [stretch(0, 0, :unknown)]
   expect walked([0, 50, none], [0, 1, 2], 9) == [stretch(0, 2, :unknown)]
 }
+
+// Each chart is of one summit, with an x at each step that sees it. Returns the best run's first
+// and last steps, and an x for each summit that it sees.
+fn best_of(charts: [Str]) -> (Int, Int, Text)? {
+  views = charts.map(chart => View { stretches: [], is_in_view: chart.bytes.map(b => b == 'x') })
+  found = try best(views, charts[0].size)
+  marks = found.in_view.map(is_visible => if is_visible { "x" } else { "." })
+  (found.run.first, found.run.last, marks.join(""))
+}
+
+test "the best run has the most summits, then the most steps, and then is the earliest" {
+  expect best_of(["xxxx.", "...xx"]) == (3, 3, "xx")
+  expect best_of(["x.xx..."]) == (2, 3, "x")
+  expect best_of(["...xx.xx", "xx......"]) == (0, 1, ".x")
+}
+
+test "steps that see equally many summits, but different ones, aren't one run" {
+  expect best_of(["xx...xxx", "..xx...."]) == (5, 7, "x.")
+}
+
+test "there's no best run if no step sees a summit" { expect best_of(["...", "..."]) is none }
