@@ -1,4 +1,4 @@
-// viewpoints GRID --trail FILE --summits FILE --tripod HEIGHT
+// viewpoints GRID --trail FILE --summits FILE --tripod HEIGHT [--walk SPACING [--reach HEIGHT]]
 import cli
 import io
 import system
@@ -6,9 +6,12 @@ import ./grid_file
 import ./input { Mistake }
 import ./places { Place }
 import ./report
+import ./route { Spacing }
 import ./sight { Height }
 import ./survey
 import ./terrain { Terrain }
+import ./walk { Camera }
+import ./walk_report
 
 // Finds the trail points that see each summit, and the camera height needed where they don't.
 data Options {
@@ -16,9 +19,15 @@ data Options {
   trail: cli.File,    // trail points, as lines of COLUMN ROW [NAME], counting from 0 at top left
   summits: cli.File,  // summits, in the same form
   tripod: Height,     // the camera's height above the ground, in the elevations' unit
+  walk: Spacing?,     // walk between the trail's points, on a grid whose columns are this far apart
+  reach: Height?,     // on a walk, how high the camera can be lifted (default: the tripod height)
 }
+  where reach is none or walk is not none, "--reach needs --walk",
+    (reach else tripod) >= tripod, "--reach can't be less than the tripod height"
 
-Options is cli.Cli { grid as "GRID", tripod as "--tripod HEIGHT" }
+Options is cli.Cli {
+  grid as "GRID", tripod as "--tripod HEIGHT", walk as "--walk SPACING", reach as "--reach HEIGHT"
+}
 
 type BadInput { message: Text }
 
@@ -56,11 +65,24 @@ fn make_report(options: Options) -> Text {
     any read_grid(file) returned read { file == options.grid and read == terrain }
   }
 
-  claim if succeeds { last report.text returned text and text == result }
+  claim if succeeds {
+    if options.walk is none {
+      last report.text returned text and text == result
+    } else {
+      last walk_report.text returned text and text == result
+    }
+  }
 
   terrain = read_grid(options.grid)
   trail = read_places(options.trail, terrain)
   summits = read_places(options.summits, terrain)
+
+  if options.walk is some(spacing) {
+    steps = route.steps(trail, spacing)
+    camera = Camera { tripod: options.tripod, reach: options.reach else options.tripod }
+    views = summits.map(summit => walk.view(terrain, steps, summit.point, camera))
+    return walk_report.text(steps, views, summits, options.tripod, options.reach)
+  }
 
   viewpoints = trail.map(place => survey.viewpoint(terrain, place, summits, options.tripod))
   report.text(viewpoints, summits, options.tripod)

@@ -35,7 +35,7 @@ fn add_combination(edit report: Text, combination: Combination, summits: [Place]
   }
 }
 
-fn labels(summits: [Place], is_chosen: [Bool]) -> List<Text> {
+pub fn labels(summits: [Place], is_chosen: [Bool]) -> List<Text> {
   var chosen = List<Text>()
   for index, summit in summits {
     if is_chosen[index] { chosen.push(summit.label()) }
