@@ -1,5 +1,6 @@
 #!/bin/sh
-# Surveys 1,000 trail points and 10 summits on a grid the size of a one-degree elevation tile.
+# Surveys 1,000 trail points, and then two walks, for 10 summits on a grid the size of a one-degree
+# elevation tile.
 set -eu
 
 # A plain at 0, with a wall of 600 halfway across, and a range of 1,000 along the far side. Every
@@ -20,3 +21,18 @@ test "$(grep -c 'ridge at (1800, [0-9.]*), elevation 600: 1 extra$' out)" = 1000
 test "$(grep -c '^In view' out)" = 1
 test "$(grep -c '^  (0, [0-9]*)$' out)" = 1000
 test "$(grep -c OBSTRUCTIONS out)" = 0
+
+# A walk down the whole near side, at the largest spacing, and then one to the top of the wall.
+printf '0 0 North\n0 3600 South\n' > trail
+"$PROGRAM" grid --trail trail --summits summits --tripod 2 --walk 1000000 --reach 201 > out
+whole='0-3600000000, North (0, 0) to South (0, 3600)'
+test "$(grep -cxF "  $whole: in reach with camera height 201" out)" = 10
+test "$(grep -c '^  ' out)" = 10
+grep -qxF 'Best: no summit in view' out
+
+printf '0 0 North\n1800 1800 Wall\n' > trail
+"$PROGRAM" grid --trail trail --summits summits --tripod 2 --walk 30 > out
+hidden='hidden, easiest at North (0, 0) with camera height 201'
+test "$(grep -cxF "  0-76325, North (0, 0) to (1799, 1799): $hidden" out)" = 10
+test "$(grep -cxF '  76368, Wall (1800, 1800): in view' out)" = 10
+grep -q '^Best: 76368, Wall (1800, 1800): (3600, 0) + .* + (3600, 3600)$' out
