@@ -4,17 +4,22 @@ import ./route { Step }
 import ./runs { Run }
 import ./sight { Height }
 import ./terrain { Point, Terrain }
+import ./visibility { is_in_view, is_obstructed }
 
 // `reach` is the greatest height that the camera can be lifted to.
 pub data Camera { tripod: Height, reach: Height } where tripod <= reach
 
 type Kind = in_view | in_reach | hidden | unknown
 
-// What one step sees. `height` is the smallest that works, from the tripod's up, if one is known.
+// What one step sees. If it's blocked, `height` is the smallest that works, where one is known.
 data Sighting { kind: Kind, height: i128? }
 
 // A step, by its position in the walk, and the smallest camera height that works there.
 pub data Easiest { step: Size, height: i128 }
+
+spec fn Easiest.is_no_harder_than(self, step: Int, height: Int) -> Bool {
+  @height < height or (@height == height and @step <= step)
+}
 
 pub type Outlook = in_view | in_reach(height: i128) | hidden(easiest: Easiest?) | unknown
 
@@ -26,7 +31,92 @@ pub data View { stretches: List<Stretch>, is_in_view: List<Bool> }
 // `in_view` has an entry for each summit in turn.
 pub data Best { run: Run, in_view: List<Bool> }
 
+spec fn line_from(step: Step, summit: Point) -> Line {
+  Line { start: step.place.point, end: summit }
+}
+
+spec fn kind_of(terrain: Terrain, line: Line, camera: Camera) -> Kind {
+  if is_in_view(terrain, line, camera.tripod) { return :in_view }
+  if is_in_view(terrain, line, camera.reach) { return :in_reach }
+  if is_obstructed(terrain, line, camera.reach) { :hidden } else { :unknown }
+}
+
+spec fn Outlook.kind(self) -> Kind {
+  match self {
+    :in_view => :in_view
+    :in_reach(_) => :in_reach
+    :hidden(_) => :hidden
+    :unknown => :unknown
+  }
+}
+
 pub fn view(terrain: Terrain, steps: [Step], summit: Point, camera: Camera) -> View {
+  // Every step is in exactly one stretch, and the stretches are in walking order.
+  claim every at in 0..steps.size { result.stretches.count(stretch => stretch.run.has(at)) == 1 }
+  claim every stretch in result.stretches { stretch.run.last < steps.size }
+  claim every index in 1..result.stretches.size {
+    result.stretches[index].run.first == result.stretches[index - 1].run.last + 1
+  }
+
+  // A stretch is of the same kind as each of its steps, and of another than the stretch before.
+  claim every stretch in result.stretches {
+    every at in stretch.run.first..stretch.run.last + 1 {
+      stretch.outlook.kind() == kind_of(terrain, line_from(steps[at], summit), camera)
+    }
+  }
+
+  claim every index in 1..result.stretches.size {
+    result.stretches[index].outlook.kind() != result.stretches[index - 1].outlook.kind()
+  }
+
+  // I'm told that the summit is in view just where it is.
+  claim every stretch in result.stretches {
+    every at in stretch.run.first..stretch.run.last + 1 {
+      (stretch.outlook is :in_view)
+        == is_in_view(terrain, line_from(steps[at], summit), camera.tripod)
+    }
+  }
+
+  // A height in reach is within the reach, and is the smallest that works at all of its steps.
+  claim every stretch in result.stretches {
+    if stretch.outlook is :in_reach(given) {
+      camera.tripod < given <= camera.reach and every height: i128 {
+        if height >= 0 {
+          (height >= given) == every at in stretch.run.first..stretch.run.last + 1 {
+            is_in_view(terrain, line_from(steps[at], summit), height)
+          }
+        }
+      }
+    }
+  }
+
+  // The easiest step is in its stretch, and its height works there.
+  claim every stretch in result.stretches {
+    if stretch.outlook is :hidden(some(easiest)) {
+      stretch.run.has(easiest.step)
+        and easiest.height > camera.reach
+        and is_in_view(terrain, line_from(steps[easiest.step], summit), easiest.height)
+    }
+  }
+
+  // If any height works in a hidden stretch, there's an easiest step, which is lower or no later.
+  claim every stretch in result.stretches {
+    every at in stretch.run.first..stretch.run.last + 1 {
+      every height: i128 {
+        if stretch.outlook is :hidden(found)
+            and height >= 0
+            and is_in_view(terrain, line_from(steps[at], summit), height) {
+          found is some(easiest) and easiest.is_no_harder_than(at, height)
+        }
+      }
+    }
+  }
+
+  claim result.is_in_view.size == steps.size
+  claim every at, step in steps {
+    result.is_in_view[at] == is_in_view(terrain, line_from(step, summit), camera.tripod)
+  }
+
   sightings = steps.map(step => {
     look(terrain, Line { start: step.place.point, end: summit }, camera)
   })
@@ -49,8 +139,21 @@ pub fn best(views: [View], step_count: Size) -> Best? {
 fn summit_count(in_view: [Bool]) -> Int { in_view.count(is_visible => is_visible) }
 
 fn look(terrain: Terrain, line: Line, camera: Camera) -> Sighting {
+  claim result.kind == kind_of(terrain, line, camera)
+  claim if result.kind == :in_reach {
+    result.height is some(least) and camera.tripod < least <= camera.reach
+  }
+
+  claim if result.kind == :hidden and result.height is some(least) { least > camera.reach }
+  claim every height: i128 {
+    if height >= 0 and result.kind != :in_view {
+      is_in_view(terrain, line, height) == (result.height is some(least) and height >= least)
+    }
+  }
+
+  proof visibility.higher_is_no_worse(terrain, line, camera.tripod, camera.reach)
   match sight.look(terrain, line, camera.tripod) {
-    :visible => Sighting { kind: :in_view, height: camera.tripod }
+    :visible => Sighting { kind: :in_view, height: none }
     :blocked(height, _) => {
       Sighting { kind: if height <= camera.reach { :in_reach } else { :hidden }, height }
     }
@@ -73,6 +176,12 @@ fn outlook(sightings: [Sighting], run: Run) -> Outlook {
 }
 
 fn greatest_height(sightings: [Sighting], run: Run) -> i128 {
+  claim every step in run.first..run.last + 1 {
+    sightings[step].height is some(height) and height <= result
+  }
+
+  claim result == 0 or any step in run.first..run.last + 1 { sightings[step].height == result }
+
   var greatest: i128 = 0
   for step in run.first..run.last + 1 {
     height = sightings[step].height else panic("a step in reach has a height")
@@ -84,6 +193,16 @@ fn greatest_height(sightings: [Sighting], run: Run) -> i128 {
 
 // The earliest step wins a tie.
 fn easiest(sightings: [Sighting], run: Run) -> Easiest? {
+  claim if result is some(chosen) {
+    run.has(chosen.step) and sightings[chosen.step].height == chosen.height
+  }
+
+  claim every step in run.first..run.last + 1 {
+    if sightings[step].height is some(height) {
+      result is some(chosen) and chosen.is_no_harder_than(step, height)
+    }
+  }
+
   var found: Easiest? = none
   for step in run.first..run.last + 1 {
     height = sightings[step].height else continue
