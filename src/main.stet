@@ -61,6 +61,20 @@ fn make_report(options: Options) -> Text {
       }
   }
 
+  // A walk's report is of that trail's steps, for the spacing and the reach that were given too.
+  claim before walk_report.text(steps, findings, summits, tripod, reach) {
+    tripod == options.tripod
+      and reach == options.reach
+      and (any read_places(file, _) returned read { file == options.summits and read == summits })
+      and any read_places(file, terrain) returned trail {
+        file == options.trail
+          and options.walk is some(spacing)
+          and steps == route.steps(trail, spacing)
+          and findings
+            == walk.findings(terrain, steps, summits, Camera { tripod, reach: reach else tripod })
+      }
+  }
+
   claim before read_places(_, terrain) {
     any read_grid(file) returned read { file == options.grid and read == terrain }
   }
@@ -80,8 +94,8 @@ fn make_report(options: Options) -> Text {
   if options.walk is some(spacing) {
     steps = route.steps(trail, spacing)
     camera = Camera { tripod: options.tripod, reach: options.reach else options.tripod }
-    views = summits.map(summit => walk.view(terrain, steps, summit.point, camera))
-    return walk_report.text(steps, views, summits, options.tripod, options.reach)
+    findings = walk.findings(terrain, steps, summits, camera)
+    return walk_report.text(steps, findings, summits, options.tripod, options.reach)
   }
 
   viewpoints = trail.map(place => survey.viewpoint(terrain, place, summits, options.tripod))

@@ -1,5 +1,6 @@
 // Looks at a summit from every step of a walk, and divides the walk into stretches by what's seen.
 import ./crossings { Line }
+import ./places { Place }
 import ./route { Step }
 import ./runs { Run }
 import ./sight { Height }
@@ -31,6 +32,9 @@ pub data View { stretches: List<Stretch>, is_in_view: List<Bool> }
 // `in_view` has an entry for each summit in turn.
 pub data Best { run: Run, in_view: List<Bool> }
 
+// `views` has an entry for each summit in turn. `best` is none if no step sees a summit.
+pub data Findings { views: List<View>, best: Best? }
+
 spec fn line_from(step: Step, summit: Point) -> Line {
   Line { start: step.place.point, end: summit }
 }
@@ -50,7 +54,39 @@ spec fn Outlook.kind(self) -> Kind {
   }
 }
 
-pub fn view(terrain: Terrain, steps: [Step], summit: Point, camera: Camera) -> View {
+spec fn count_of(in_view: [Bool]) -> Int { in_view.count(is_visible => is_visible) }
+
+// Whether each summit in turn is visible from the step.
+spec fn seen_from(terrain: Terrain, step: Step, summits: [Place], camera: Camera) -> [Bool] {
+  summits.map(summit => is_in_view(terrain, line_from(step, summit.point), camera.tripod))
+}
+
+pub fn findings(terrain: Terrain, steps: [Step], summits: [Place], camera: Camera) -> Findings {
+  claim result.views.size == summits.size
+  claim every index, summit in summits {
+    result.views[index] == view(terrain, steps, summit.point, camera)
+  }
+
+  // The best run names just the summits that each of its steps sees, and no step sees more.
+  claim if result.best is some(chosen) {
+    chosen.run.last < steps.size and every at in chosen.run.first..chosen.run.last + 1 {
+      seen_from(terrain, steps[at], summits, camera) == chosen.in_view
+    }
+  }
+
+  claim if result.best is some(chosen) { count_of(chosen.in_view) > 0 }
+  claim every step in steps {
+    count_of(seen_from(terrain, step, summits, camera))
+      <= if result.best is some(chosen) { count_of(chosen.in_view) } else { 0 }
+  }
+
+  views = summits.map(summit => view(terrain, steps, summit.point, camera))
+  seen = List.filled_by(steps.size, at => views.map(each => each.is_in_view[at]))
+  prove every at, step in steps { seen[at] == seen_from(terrain, step, summits, camera) }
+  Findings { views, best: best(seen) }
+}
+
+fn view(terrain: Terrain, steps: [Step], summit: Point, camera: Camera) -> View {
   // Every step is in exactly one stretch, and the stretches are in walking order.
   claim every at in 0..steps.size { result.stretches.count(stretch => stretch.run.has(at)) == 1 }
   claim every stretch in result.stretches { stretch.run.last < steps.size }
@@ -129,9 +165,18 @@ pub fn view(terrain: Terrain, steps: [Step], summit: Point, camera: Camera) -> V
 }
 
 // Of the runs of steps that see the same summits, returns the one with the most summits, then the
-// most steps, then the earliest. Returns none if no step sees a summit.
-pub fn best(views: [View], step_count: Size) -> Best? {
-  seen = List.filled_by(step_count, step => views.map(each => each.is_in_view[step]))
+// most steps, then the earliest. `seen` says, for each step, which summits it sees.
+fn best(seen: [List<Bool>]) -> Best? {
+  claim if result is some(chosen) {
+    count_of(chosen.in_view) > 0
+      and chosen.run.last < seen.size
+      and every at in chosen.run.first..chosen.run.last + 1 { seen[at] == chosen.in_view }
+  }
+
+  claim every in_view in seen {
+    count_of(in_view) <= if result is some(chosen) { count_of(chosen.in_view) } else { 0 }
+  }
+
   run = try runs.split(seen).max_by(each => (summit_count(seen[each.first]), each.size()))
   if summit_count(seen[run.first]) == 0 { none } else { Best { run, in_view: seen[run.first] } }
 }

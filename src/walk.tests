@@ -1,5 +1,3 @@
-import ./places { Place }
-
 fn at(column: Size) -> Point { Point { column, row: 0 } }
 
 // Walks through these columns of one row, looking at its last point from a tripod height of 2.
@@ -50,8 +48,7 @@ test "a step or a summit with no elevation is unknown" {
 // Each chart is of one summit, with an x at each step that sees it. Returns the best run's first
 // and last steps, and an x for each summit that it sees.
 fn best_of(charts: [Str]) -> (Int, Int, Text)? {
-  views = charts.map(chart => View { stretches: [], is_in_view: chart.bytes.map(b => b == 'x') })
-  found = try best(views, charts[0].size)
+  found = try best(List.filled_by(charts[0].size, step => charts.map(chart => chart[step] == 'x')))
   marks = found.in_view.map(is_visible => if is_visible { "x" } else { "." })
   (found.run.first, found.run.last, marks.join(""))
 }

@@ -4,12 +4,12 @@ import ./report
 import ./route { Step }
 import ./runs { Run }
 import ./sight { Height }
-import ./walk { Outlook, View }
+import ./walk { Findings, Outlook }
 
-// `views` has an entry for each summit in turn. `reach` is none unless the photographer gave one.
+// `reach` is none unless the photographer gave one.
 pub fn text(
   steps: [Step],
-  views: [View],
+  findings: Findings,
   summits: [Place],
   tripod: Height,
   reach: Height?,
@@ -19,12 +19,12 @@ pub fn text(
   var page = "WALK of length {length} at a tripod height of {tripod}{reaching}\n"
   for index, summit in summits {
     page.add("\n{summit.label()}\n")
-    for stretch in views[index].stretches {
+    for stretch in findings.views[index].stretches {
       page.add("  {span(steps, stretch.run)}: {describe(steps, stretch.outlook)}\n")
     }
   }
 
-  if walk.best(views, steps.size) is some(best) {
+  if findings.best is some(best) {
     in_view = report.labels(summits, best.in_view).join(" + ")
     page.add("\nBest: {span(steps, best.run)}: {in_view}\n")
   } else {
