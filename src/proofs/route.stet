@@ -1,0 +1,32 @@
+// Shows that a leg's rounded points lead from its start to its end, one neighbor at a time.
+part of route
+
+proof fn steps_join_up(leg: Line, found: [Step]) {
+  require found.size
+    == max((leg.end.column - leg.start.column).abs(), (leg.end.row - leg.start.row).abs())
+  require every at, step in found { is_step(step.place.point, leg, at + 1, found.size) }
+  claim if found.size > 0 {
+    are_adjacent(leg.start, found[0].place.point) and found[found.size - 1].place.point == leg.end
+  }
+
+  claim every at in 1..found.size {
+    are_adjacent(found[at - 1].place.point, found[at].place.point)
+  }
+
+  if found.size > 0 {
+    next_is_adjacent(leg, 0, found.size, leg.start, found[0].place.point)
+  }
+
+  prove every at in 1..found.size {
+    are_adjacent(found[at - 1].place.point, found[at].place.point)
+  } by {
+    next_is_adjacent(leg, at, found.size, found[at - 1].place.point, found[at].place.point)
+  }
+}
+
+proof fn next_is_adjacent(leg: Line, taken: Int, count: Int, point: Point, next: Point) {
+  require count
+    == max((leg.end.column - leg.start.column).abs(), (leg.end.row - leg.start.row).abs())
+  require is_step(point, leg, taken, count), is_step(next, leg, taken + 1, count)
+  claim are_adjacent(point, next)
+}
