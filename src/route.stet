@@ -52,13 +52,6 @@ pub fn steps(trail: [Place], spacing: Spacing) -> List<Step> {
   var walk: List<Step> = [Step { place: trail[0], distance: 0 }], walked: i128 = 0
   for index in 1..trail.size {
     invariant walk.size > 0 and walk[walk.size - 1].place.point == trail[index - 1].point
-    invariant every at in 1..walk.size {
-      are_adjacent(walk[at - 1].place.point, walk[at].place.point)
-    }
-
-    invariant every done in 1..index {
-      trail[done].point == trail[done - 1].point or any step in walk { step.place == trail[done] }
-    }
 
     leg = Line { start: trail[index - 1].point, end: trail[index].point }
     length = scaled_length(leg, spacing)

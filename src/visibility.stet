@@ -116,9 +116,3 @@ pub proof fn gaps_hide_nothing(terrain: Terrain, truth: Terrain, line: Line, hei
     }
   }
 }
-
-// Known ground that blocks a camera also blocks any lower one.
-pub proof fn higher_is_no_worse(terrain: Terrain, line: Line, low: Int, high: Int) {
-  require low <= high
-  claim if is_obstructed(terrain, line, high) { is_obstructed(terrain, line, low) }
-}

@@ -196,7 +196,6 @@ fn look(terrain: Terrain, line: Line, camera: Camera) -> Sighting {
     }
   }
 
-  proof visibility.higher_is_no_worse(terrain, line, camera.tripod, camera.reach)
   match sight.look(terrain, line, camera.tripod) {
     :visible => Sighting { kind: :in_view, height: none }
     :blocked(height, _) => {

@@ -13,10 +13,12 @@ proof fn steps_join_up(leg: Line, found: [Step]) {
     are_adjacent(found[at - 1].place.point, found[at].place.point)
   }
 
+  // The leg's start is its step 0, so the same holds of the first step as of each later one.
   if found.size > 0 {
     next_is_adjacent(leg, 0, found.size, leg.start, found[0].place.point)
   }
 
+  // Each step moves the longer coordinate by exactly 1, and the other by no more.
   prove every at in 1..found.size {
     are_adjacent(found[at - 1].place.point, found[at].place.point)
   } by {
