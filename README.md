@@ -1,7 +1,8 @@
 # Summit Viewpoint Finder
 
 Finds the points on a trail from which each summit clears every ridge. Where one doesn't, it lists
-the blocking ridges and the camera height that's needed to see over them.
+the blocking ridges and the camera height that's needed to see over them. It can also
+[walk the trail](#walking-the-trail), and show where each summit comes into view.
 
     stet build
     tmp/main example/grid.txt --trail example/trail.txt --summits example/summits.txt --tripod 2
@@ -49,6 +50,10 @@ The exit code is 0 for any report, 2 for a mistake in the input, and 3 if output
 - **The trail and the summits** have `COLUMN ROW` and an optional name on each line. Both numbers
   count from 0 at the grid's top left, even if a header gives map coordinates.
 - **The tripod height** is a whole number, 0 or more, in the elevations' unit.
+- **`--walk SPACING`** is the distance between neighboring columns or rows, in any unit. It's a
+  whole number from 1 to 1000000.
+- **`--reach HEIGHT`** is how high the camera can be lifted on a walk, so it needs `--walk`. It's a
+  whole number, no less than the tripod height, which is its default.
 
 Each option is given once. A command line that repeats one is refused, even with the same value.
 
@@ -77,6 +82,47 @@ arithmetic.
 "Elevation missing at" gives the column and row of a missing grid point that the ground under the
 line depends on. A line names only one, though it may depend on more.
 
+## Walking the trail
+`--walk` joins the trail's points, in order, by straight legs, and looks from each step along them.
+
+    tmp/main example/grid.txt --trail example/trail.txt --summits example/summits.txt --tripod 2 \
+      --walk 30 --reach 5
+
+That prints this report in place of the other:
+
+    WALK of length 307 at a tripod height of 2, reaching 5
+
+    Horn (7, 1)
+      0, Car park (0, 6): unknown
+      30-244, (0, 5) to (4, 2): in view
+      277, Under the wall (3, 1): in reach with camera height 5
+      307, Cave (3, 0): in view
+
+    Dome (7, 5)
+      0-60, Car park (0, 6) to (0, 4): unknown
+      90-277, Meadow (0, 3) to Under the wall (3, 1): in view
+      307, Cave (3, 0): hidden, easiest at Cave (3, 0) with camera height 6
+
+    Best: 90-244, Meadow (0, 3) to (4, 2): Horn (7, 1) + Dome (7, 5)
+
+The first step is the first waypoint. A leg has as many more as the larger of its changes in column
+and in row. They're evenly spaced along it, and each is moved to the nearest grid point, with halves
+going to the greater coordinate. A waypoint in the same place as the one before is skipped.
+Distances are from the start, along the straight legs, ignoring elevation, and are printed to the
+nearest whole number.
+
+Each summit's stretches are in walking order. A stretch is a run of steps of one of these kinds:
+
+| Kind | Meaning |
+|-|-|
+| in view | The summit is visible from the tripod. |
+| in reach | It's blocked, but a height up to the reach works. The height that's given is the smallest that works at every step of the stretch. |
+| hidden | Known ground blocks it even at the reach. The easiest step has the smallest height that's known to work, and is the earliest on a tie. If every step's line has a missing elevation, it's "hidden, height unknown". |
+| unknown | An elevation along the line is missing, and no known ground can be shown to block it at the reach. |
+
+"Best" is the run of steps that all see the same summits from the tripod, with the most summits,
+then the most steps, then the earliest.
+
 ## Limits
 - **Any other mark for a missing elevation,** such as -999 or 32767, is read as ground unless the
   header names it, and can give a view that isn't there.
@@ -86,7 +132,12 @@ line depends on. A line names only one, though it may depend on more.
 - **The Earth is flat.** Its real curve lifts the ground at the middle of a line by about 2 m on a
   10 km line, 50 m on a 50 km one and 200 m on a 100 km one. So a 100 m hill across 50 km of plain
   is called visible, though it's below the horizon.
-- **Only the listed trail points are tried,** so a view between two of them is missed.
+- **Without `--walk`, only the listed trail points are tried,** so a view between two of them is
+  missed.
+- **On a walk, the ground between steps isn't tried.** A view that opens only between two steps is
+  missed, and a summit may drop out of sight between two steps of a stretch that's in view.
+- **A walk's distances are added up to 64 binary places.** An exact half is always rounded up, but
+  one that's above a half by less than 2^-64 for each leg so far may be rounded down.
 - **Every square is split from top left to bottom right.** The other diagonal could give another
   verdict.
 - **A grid needn't end with a line break,** so one that's cut short inside its last number is
@@ -121,12 +172,29 @@ line depends on. A line names only one, though it may depend on more.
   verdicts unchanged, for the grid, summits and tripod height on the command line.
 - Each trail point is grouped under exactly the summits that it sees. No group is empty or repeated,
   those with the most summits come first, and each keeps its points in trail order.
-- If a survey ends with exit code 0, its whole report was printed, and nothing else.
+- If a survey or a walk ends with exit code 0, its whole report was printed, and nothing else.
+
+**A walk** (src/route.stet, src/walk.stet and src/main.stet):
+- It starts at the first waypoint, ends at the last one's place, and has a step with the place and
+  name of each waypoint that isn't skipped. Each step is a neighbor of the one before.
+- Each leg has the number of steps that's given above, at the nearest grid points. That the walk is
+  just those legs, in the trail's order, is only tested.
+- For each summit, every step is in exactly one stretch, and is of that stretch's kind. So a stretch
+  is in view exactly when the summit is visible from its steps. The stretches are in walking order,
+  and each is as long as it can be.
+- The height for a stretch in reach works at all of its steps and is within the reach, and no
+  smaller whole number works at them all.
+- A hidden stretch has an easiest step exactly when some height works at one of its steps. The
+  height works there, no smaller one works anywhere in the stretch, and it works at no earlier step.
+- Each step of the best run sees exactly the summits that are named, and no step of the walk sees
+  more. There's a best run exactly when some step sees a summit.
+- The code that words the report is given those steps, stretches and best run, for the files,
+  spacing and heights on the command line.
 
 **Where the proofs stop.** Apart from the rule about the grid, they begin once the files have been
 read, so an elevation counts as missing only if it was read as missing. They don't cover the wording
-of the report, including its use of the groups and its rounding of ridges. They're about runs that
-finish, and don't show that a valid input is accepted.
+of either report, including the use of the groups and the rounding of ridges. They're about runs
+that finish, and don't show that a valid input is accepted.
 
 **Only tested:**
 - The rest of reading the files, and the command line, including that a repeated option is refused.
@@ -137,8 +205,13 @@ finish, and don't show that a valid input is accepted.
 - The report's text, its rounding, and the order of groups that have equally many summits.
   src/read_back.tests runs the command on random files, reads the report back, and compares all that
   it says with that model. Its grids are at most 6 by 6.
+- A walk's distances, that only waypoints' steps have names, that the best run is the longest and
+  then the earliest of those with the most summits, and the text of its report.
+  src/walk_model.tests compares whole reports of random walks with a slow model's, on grids of up to
+  6 by 6.
 - Size. test/large.sh surveys 1,000 trail points and 10 summits on a grid of 3,601 by 3,601, which
-  takes about 4 seconds and 180 MB.
+  takes about 4 seconds and 180 MB. It also walks 3,601 steps there, which takes about 7 seconds and
+  no more memory.
 
 **Checked at run time:** that numbers in the input fit in 64 bits, that no arithmetic overflows, and
 that no index is out of range.

@@ -5,6 +5,7 @@ const grid: Str = embed "../example/grid.txt"
 const trail: Str = embed "../example/trail.txt"
 const summits: Str = embed "../example/summits.txt"
 const example_report: Str = embed "../example/report.txt"
+const example_walk: Str = embed "../example/walk.txt"
 const files = "grid --trail trail --summits summits"
 
 fn with_example(scene: fn()) {
@@ -19,6 +20,13 @@ fn refusal(message: Str) -> CommandResult {
 test "the example" with scenarios {
   with_example(() => {
     expect run_command("{files} --tripod 2") == CommandResult { stdout: example_report }
+  })
+}
+
+test "the example's walk" with scenarios {
+  with_example(() => {
+    expect run_command("{files} --tripod 2 --walk 30 --reach 5")
+      == CommandResult { stdout: example_walk }
   })
 }
 
