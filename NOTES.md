@@ -1,7 +1,11 @@
 # Notes
 
 ## Open questions about the spec
-None.
+- **What should happen if a surveyed elevation is below the grid's?** The ticket doesn't say. The
+  ground stays as it is, so every sight line to that summit ends underground, and rules 1 and 4
+  forbid calling it visible or giving a height. For now it's "blocked at any height", or on a walk
+  "hidden at any height", and the rest of the report is as usual. The file could be refused instead,
+  or the grid's elevation used.
 
 ## Rules that must always hold
 1. I'm told that a summit is visible only if my sight line clears all the terrain on the way.
@@ -23,19 +27,32 @@ None.
     no smaller whole number works at them all.
 12. Every summit named as best is visible from every step of that run, and no step of the walk sees
     more summits.
+13. A surveyed elevation changes only the sight lines to its own summit. Every other summit's
+    verdicts and heights stay as they were.
+14. Giving a summit the elevation that the grid already has there changes none of its verdicts or
+    heights.
 
 ## Other rules
 - An elevation is "along a line" if the ground under the line depends on it. A line that runs along
   an edge, or through a grid point, doesn't depend on the corners to either side.
 - Only one missing grid point is named for a line: the trail point, or else the summit, or else one
   at the first crossing without ground, counting from the camera. If that crossing depends on two,
-  it's the one nearer the grid's top left. With an end missing, no ridge is listed.
+  it's the one nearer the grid's top left. With an end missing, no ridge is listed, unless that end
+  is a summit with a surveyed elevation.
+- A surveyed elevation doesn't fill in a missing grid point. The ground next to the summit still
+  depends on that point, so the summit is never visible, though known ground can block it.
+- A summit that's surveyed below the grid is blocked at any height even if an elevation on the way
+  is missing, and no ridge or missing point is listed. From a trail point that has no elevation,
+  it's unknown, as every summit is.
+- A surveyed elevation is never a mark for a missing one, even if it's -9999 or the header's mark.
+  It's printed as a plain number, so `@+050` is shown as `at 50`.
 - A grid whose header gives two different values for `ncols`, `nrows` or `NODATA_value` is refused.
 - Tabs may separate a grid's elevations, but a grid is refused if they leave an empty cell before an
   elevation, as a leading tab, two tabs together or a line of only tabs does.
-- A tripod height of 0 is allowed. From there, a line to a neighboring grid point lies on the
-  ground, so it's blocked. That ridge is listed by the line's middle.
-- A summit is visible from its own grid point at any height, unless its elevation is missing.
+- A tripod height of 0 is allowed. From there, a line to the ground at a neighboring grid point
+  lies on the ground, so it's blocked. That ridge is listed by the line's middle.
+- A summit is visible from its own grid point at any height, unless the grid has no elevation there,
+  or the summit is surveyed below it.
 - A walk's distance that's exactly halfway between two whole numbers is printed as the greater.
 - A waypoint that's skipped gives no name to its step, even if the one before it has none. A step
   that only passes over a waypoint's place has no name either.
