@@ -5,7 +5,8 @@ import ./terrain { Point, Scale, Spot }
 // A part of the way along a line, strictly between its ends.
 pub data Fraction { done: Int, whole: Scale } where 0 < done < whole
 
-pub data Line { start: Point, end: Point }
+// A sight line ends at `end_elevation` if it has one, and otherwise on the ground.
+pub data Line { start: Point, end: Point, end_elevation: Int? = none }
 
 pub fn Line.spot_at(self, fraction: Fraction) -> Spot {
   left = fraction.whole - fraction.done

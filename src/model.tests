@@ -54,16 +54,34 @@ fn Meeting.blocks(self, camera: Int, summit: Int) -> Bool {
   @ground is some(ground) and camera * (@whole - @done) + summit * @done <= ground
 }
 
-pub fn verdict(rows: [List<Int?>], start: Pair, end: Pair, tripod: Int) -> Text {
+// A line from a known camera that ends underground has gone into the ground, however steep it is.
+fn ends_underground(rows: [List<Int?>], start: Pair, end: Pair, surveyed: Int?) -> Bool {
+  rows[start.1][start.0] is not none
+    and (surveyed, rows[end.1][end.0]) is (some(tip), some(ground))
+    and tip < ground
+}
+
+pub fn verdict(
+  rows: [List<Int?>],
+  start: Pair,
+  end: Pair,
+  tripod: Int,
+  surveyed: Int? = none,
+) -> Text {
   base = rows[start.1][start.0] else return "unknown"
-  summit = rows[end.1][end.0] else return "unknown"
+  summit = (surveyed else rows[end.1][end.0]) else return "unknown"
+  if ends_underground(rows, start, end, surveyed) and rows[end.1][end.0] is some(ground) {
+    return "under {ground}"
+  }
+
   all = meetings(rows, start, end)
 
-  // With nothing in between, only a camera on the ground touches it.
-  var height = if all.is_empty() and start != end { max(tripod, 1) } else { tripod }
+  // With nothing in between, only a line with both ends on the ground touches it.
+  is_along_edge = all.is_empty() and start != end and rows[end.1][end.0] == summit
+  var height = if is_along_edge { max(tripod, 1) } else { tripod }
   while all.any(at => at.blocks(base + height, summit)) { height += 1 }
 
-  if all.any(at => at.ground is none) {
+  if rows[end.1][end.0] is none or all.any(at => at.ground is none) {
     if height == tripod { "unknown" } else { "needs at least {height}" }
   } else {
     if height == tripod { "visible" } else { "needs {height}" }
@@ -82,14 +100,22 @@ fn Meeting.position(self, start: Pair, end: Pair) -> (F64, F64) {
 }
 
 // Raises the camera over each run of blocking ground. Its crest is the first of the last to block.
-pub fn crests(rows: [List<Int?>], start: Pair, end: Pair, tripod: Int) -> List<Crest> {
+pub fn crests(
+  rows: [List<Int?>],
+  start: Pair,
+  end: Pair,
+  tripod: Int,
+  surveyed: Int? = none,
+) -> List<Crest> {
   base = rows[start.1][start.0] else return []
-  summit = rows[end.1][end.0] else return []
+  summit = (surveyed else rows[end.1][end.0]) else return []
+  if ends_underground(rows, start, end, surveyed) { return [] }
   var in_order = meetings(rows, start, end).sorted_by(at => ratio(at.done, at.whole))
 
   // An edge that a camera on the ground looks along is listed by its middle.
   if in_order.is_empty() and start != end {
-    in_order.push(Meeting { done: 1, whole: 2, ground: base + summit, points: [start, end] })
+    ground = blend(base, 1, rows[end.1][end.0], 1)
+    in_order.push(Meeting { done: 1, whole: 2, ground, points: [start, end] })
   }
 
   var found = List<Crest>()
@@ -110,7 +136,8 @@ pub fn crests(rows: [List<Int?>], start: Pair, end: Pair, tripod: Int) -> List<C
 }
 
 // Returns the column and row of the missing elevation that's named, if there is one.
-pub fn gap(rows: [List<Int?>], start: Pair, end: Pair) -> Pair? {
+pub fn gap(rows: [List<Int?>], start: Pair, end: Pair, surveyed: Int? = none) -> Pair? {
+  if ends_underground(rows, start, end, surveyed) { return none }
   for (column, row) in [start, end] {
     if rows[row][column] is none { return (column, row) }
   }

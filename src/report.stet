@@ -58,6 +58,10 @@ fn add_obstruction(edit report: Text, summit: Place, verdict: Verdict, tripod: H
       add_ridges(edit report, ridges, tripod)
       add_gap(edit report, gap)
     }
+    :buried(ground) => {
+      report.add("  {summit.label()}: blocked at any height\n")
+      report.add("    the summit is below the grid's ground there, elevation {ground}\n")
+    }
     :unknown(gap) => {
       report.add("  {summit.label()}: unknown\n")
       add_gap(edit report, gap)

@@ -1,4 +1,4 @@
-// Decides whether a camera at the start of a line sees the ground at its end.
+// Decides whether a camera at the start of a line sees its end.
 import ./crossings { Fraction, Line }
 import ./surface
 import ./terrain { Point, Spot, Terrain }
@@ -15,15 +15,17 @@ pub data Ridge { crest: Spot, ground: i128, camera_height: i128 }
 
 // A gap is the first missing grid point that the line is found to depend on, looking at its ends
 // first. Anything could stand there, so a line with a gap has no height that's known to work.
+// A buried line ends below `ground`, the grid's elevation there, so no height works at all.
 pub type Verdict =
   | visible
   | blocked(camera_height: i128, ridges: List<Ridge>)
   | blocked_with_gap(lower_bound: i128, ridges: List<Ridge>, gap: Point)
+  | buried(ground: Int)
   | unknown(gap: Point)
 
 spec fn Verdict.ridges(self) -> [Ridge] {
   match self {
-    :visible | :unknown(_) => []
+    :visible | :buried(_) | :unknown(_) => []
     :blocked(_, ridges) | :blocked_with_gap(_, ridges, _) => ridges
   }
 }
@@ -81,9 +83,15 @@ pub fn look(terrain: Terrain, line: Line, tripod: Height) -> Verdict {
 
   proof missing_ends_are_gaps(terrain, line)
   base = terrain.elevation(line.start.column, line.start.row) else return :unknown(line.start)
-  summit = terrain.elevation(line.end.column, line.end.row) else return :unknown(line.end)
+  end_ground = terrain.elevation(line.end.column, line.end.row)
+  summit = (line.end_elevation else end_ground) else return :unknown(line.end)
 
-  var camera_height: i128 = tripod, gap: Point? = none
+  // The crossings can't show what happens after the last of them, where the line may go into the
+  // ground, or pass over ground that's missing.
+  if end_ground is some(level) and summit < level { return :buried(level) }
+  var gap: Point? = if end_ground is none { line.end } else { none }
+
+  var camera_height: i128 = tripod
   var ridges = List<Ridge>(), is_on_ridge = false
   crossings = line.crossings()
   for at, fraction in crossings {

@@ -1,9 +1,9 @@
 fn at(column: Size, row: Size) -> Point { Point { column, row } }
 
 // Looks from the top left of a grid to its bottom right.
-fn across(rows: List<List<Int?>>, tripod: Height) -> Verdict {
+fn across(rows: List<List<Int?>>, tripod: Height, end_elevation: Int? = none) -> Verdict {
   end = Point { column: rows[0].size - 1, row: rows.size - 1 }
-  look(Terrain { rows }, Line { start: Point { column: 0, row: 0 }, end }, tripod)
+  look(Terrain { rows }, Line { start: Point { column: 0, row: 0 }, end, end_elevation }, tripod)
 }
 
 // Returns each ridge's column and camera height.
@@ -88,4 +88,47 @@ test "the most extreme elevations are exact" {
   (low, high) = (Int.min_value(), Int.max_value())
   expect across([[low, high, low]], high) is :blocked(height, _)
     and "{height}" == "36893488147419103231"
+}
+
+test "a line to a surveyed tip can clear a ridge that hides the ground, and can graze it" {
+  row: List<Int?> = [100, 100, 110, 100, 115]
+  expect across([row], 2) is :blocked(6, _)
+  expect across([row], 2, 118) is :blocked(3, _)
+  expect across([row], 2, 119) == :visible
+}
+
+test "a tip doesn't raise the ground beside it" {
+  expect across([[0, 10]], 0, 11) == :visible
+  expect across([[0, 0, 0], [0, 0, 0]], 0, 1) == :visible
+}
+
+test "no height sees a tip that's below the ground, though the line clears every crossing" {
+  tripod = each(0, 2, Int.max_value())
+  expect across([[0, -50, 10]], tripod, 9) == :buried(10)
+  expect across([[0, 10]], tripod, 9) == :buried(10)
+  expect across([[0, none, 10]], tripod, 9) == :buried(10)
+  expect across([[none, 0, 10]], tripod, 9) == :unknown(at(0, 0))
+}
+
+test "from its own grid point, a tip is visible unless it's below the ground" {
+  expect across([[7]], each(0, 2), each(7, 8, 9, 50)) == :visible
+  expect across([[7]], 2, 6) == :buried(7)
+  expect across([[none]], 2, 6) == :unknown(at(0, 0))
+}
+
+test "a tip over a missing grid point is never visible, but known ground can block it" {
+  expect across([[0, 0, none]], 2, 50) == :unknown(at(2, 0))
+  expect across([[0, none]], 2, 50) == :unknown(at(1, 0))
+  expect across([[0, 30, none]], 2, 50) is :blocked_with_gap(11, ridges, gap)
+    and crests(ridges) == [(1, 11)]
+    and gap == at(2, 0)
+}
+
+test "the most extreme tips are exact" {
+  (low, high) = (Int.min_value(), Int.max_value())
+  expect across([[low, -1, low]], 0, high) == :visible
+  expect across([[low, 0, low]], 0, high) is :blocked(2, _)
+  expect across([[high, high, high]], high, low) == :buried(high)
+  expect across([[low, high, none]], high, low) is :blocked_with_gap(bound, _, _)
+    and "{bound}" == "36893488147419103231"
 }

@@ -6,16 +6,19 @@ import ./terrain { Point, Terrain }
 
 type Tripod = Int where 0 <= it <= 4
 
+// This may be below all of a random grid, among its elevations, or above them all.
+type Surveyed = Int where -4 <= it <= 6
+
 fn gap_in(verdict: sight.Verdict) -> Pair? {
   match verdict {
-    :visible | :blocked(_, _) => none
+    :visible | :blocked(_, _) | :buried(_) => none
     :unknown(gap) | :blocked_with_gap(_, _, gap) => (gap.column, gap.row)
   }
 }
 
 fn crests_in(verdict: sight.Verdict) -> List<Crest> {
   match verdict {
-    :visible | :unknown(_) => []
+    :visible | :buried(_) | :unknown(_) => []
     :blocked(_, ridges) | :blocked_with_gap(_, ridges, _) => ridges.map(ridge => Crest {
       column: ratio(ridge.crest.x, ridge.crest.scale),
       row: ratio(ridge.crest.y, ridge.crest.scale),
@@ -30,6 +33,7 @@ fn summary(verdict: sight.Verdict) -> Text {
     :visible => "visible"
     :blocked(height, _) => "needs {height}"
     :blocked_with_gap(height, _, _) => "needs at least {height}"
+    :buried(ground) => "under {ground}"
     :unknown(_) => "unknown"
   }
 }
@@ -83,6 +87,7 @@ test "whatever stands in a gap, what I was told stays true" (seed: u64, filling:
     match verdict {
       :visible | :blocked(_, _) => expect truth == verdict
       :blocked_with_gap(bound, _, _) => expect truth is :blocked(height, _) and height >= bound
+      :buried(_) => panic("the line ends on the ground")
       :unknown(_) => {}
     }
   }
@@ -97,5 +102,30 @@ test "raising the whole grid by a constant changes no verdict" (
   raised = Terrain { rows: terrain.rows.map(row => row.map(z => z.map(level => level + rise))) }
   for line in all_lines(5, 5) {
     expect summary(sight.look(raised, line, tripod)) == summary(sight.look(terrain, line, tripod))
+  }
+}
+
+test "every line to a surveyed elevation agrees with the model" (
+  seed: u64,
+  has_gaps: Bool,
+  tripod: Tripod,
+  surveyed: Surveyed,
+) {
+  terrain = random_terrain(seed, 5, 4, has_gaps)
+  for line in all_lines(5, 4) {
+    start = (line.start.column, line.start.row)
+    end = (line.end.column, line.end.row)
+    verdict = sight.look(terrain, Line { ..line, end_elevation: surveyed }, tripod)
+    expect summary(verdict) == model.verdict(terrain.rows, start, end, tripod, surveyed)
+    expect crests_in(verdict) == model.crests(terrain.rows, start, end, tripod, surveyed)
+    expect gap_in(verdict) == model.gap(terrain.rows, start, end, surveyed)
+  }
+}
+
+test "ending a line at the grid's own elevation changes nothing" (seed: u64, tripod: Tripod) {
+  terrain = random_terrain(seed, 5, 5, true)
+  for line in all_lines(5, 5) {
+    same = Line { ..line, end_elevation: terrain.elevation(line.end.column, line.end.row) }
+    expect sight.look(terrain, same, tripod) == sight.look(terrain, line, tripod)
   }
 }

@@ -10,7 +10,7 @@ import ./visibility { is_in_view, is_obstructed }
 // `reach` is the greatest height that the camera can be lifted to.
 pub data Camera { tripod: Height, reach: Height } where tripod <= reach
 
-type Kind = in_view | in_reach | hidden | unknown
+type Kind = in_view | in_reach | hidden | buried | unknown
 
 // What one step sees. If it's blocked, `height` is the smallest that works, where one is known.
 data Sighting { kind: Kind, height: i128? }
@@ -22,7 +22,7 @@ spec fn Easiest.is_no_harder_than(self, step: Int, height: Int) -> Bool {
   @height < height or (@height == height and @step <= step)
 }
 
-pub type Outlook = in_view | in_reach(height: i128) | hidden(easiest: Easiest?) | unknown
+pub type Outlook = in_view | in_reach(height: i128) | hidden(easiest: Easiest?) | buried | unknown
 
 pub data Stretch { run: Run, outlook: Outlook }
 
@@ -50,6 +50,7 @@ spec fn Outlook.kind(self) -> Kind {
     :in_view => :in_view
     :in_reach(_) => :in_reach
     :hidden(_) => :hidden
+    :buried => :buried
     :unknown => :unknown
   }
 }
@@ -205,6 +206,7 @@ fn look(terrain: Terrain, line: Line, camera: Camera) -> Sighting {
     :blocked_with_gap(bound, _, _) => {
       Sighting { kind: if bound <= camera.reach { :unknown } else { :hidden }, height: none }
     }
+    :buried(_) => Sighting { kind: :buried, height: none }
     :unknown(_) => Sighting { kind: :unknown, height: none }
   }
 }
@@ -215,6 +217,7 @@ fn outlook(sightings: [Sighting], run: Run) -> Outlook {
     :in_view => :in_view
     :in_reach => :in_reach(greatest_height(sightings, run))
     :hidden => :hidden(easiest(sightings, run))
+    :buried => :buried
     :unknown => :unknown
   }
 }

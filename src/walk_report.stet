@@ -48,6 +48,7 @@ fn describe(steps: [Step], outlook: Outlook) -> Text {
       "hidden, easiest at {steps[easiest.step].place.label()} with camera height {easiest.height}"
     }
     :hidden(none) => "hidden, height unknown"
+    :buried => "hidden at any height"
     :unknown => "unknown"
   }
 }
