@@ -4,7 +4,7 @@ import io
 import system
 import ./grid_file
 import ./input { Mistake }
-import ./places { Place }
+import ./places { Place, Summit }
 import ./report
 import ./route { Spacing }
 import ./sight { Height }
@@ -17,7 +17,7 @@ import ./walk_report
 data Options {
   grid: cli.File,     // rows of whole-number elevations, with ? where one is missing
   trail: cli.File,    // trail points, as lines of COLUMN ROW [NAME], counting from 0 at top left
-  summits: cli.File,  // summits, in the same form
+  summits: cli.File,  // summits, in the same form, and then @ELEVATION if one was surveyed
   tripod: Height,     // the camera's height above the ground, in the elevations' unit
   walk: Spacing?,     // walk between the trail's points, on a grid whose columns are this far apart
   reach: Height?,     // on a walk, how high the camera can be lifted (default: the tripod height)
@@ -45,16 +45,20 @@ fn read_grid(file: cli.File) -> Terrain {
   read_file(file, grid_file.parse)
 }
 
-fn read_places(file: cli.File, terrain: Terrain) -> List<Place> {
+fn read_trail(file: cli.File, terrain: Terrain) -> List<Place> {
   read_file(file, text => places.parse(text, terrain))
+}
+
+fn read_summits(file: cli.File, terrain: Terrain) -> List<Summit> {
+  read_file(file, text => places.parse_summits(text, terrain))
 }
 
 fn make_report(options: Options) -> Text {
   // The report is of every trail point in turn, for the grid, summits and tripod that were given.
   claim before report.text(viewpoints, summits, tripod) {
     tripod == options.tripod
-      and (any read_places(file, _) returned read { file == options.summits and read == summits })
-      and any read_places(file, terrain) returned trail {
+      and (any read_summits(file, _) returned read { file == options.summits and read == summits })
+      and any read_trail(file, terrain) returned trail {
         file == options.trail and viewpoints.size == trail.size and every index, place in trail {
           viewpoints[index] == survey.viewpoint(terrain, place, summits, tripod)
         }
@@ -65,8 +69,8 @@ fn make_report(options: Options) -> Text {
   claim before walk_report.text(steps, findings, summits, tripod, reach) {
     tripod == options.tripod
       and reach == options.reach
-      and (any read_places(file, _) returned read { file == options.summits and read == summits })
-      and any read_places(file, terrain) returned trail {
+      and (any read_summits(file, _) returned read { file == options.summits and read == summits })
+      and any read_trail(file, terrain) returned trail {
         file == options.trail
           and options.walk is some(spacing)
           and steps == route.steps(trail, spacing)
@@ -75,7 +79,11 @@ fn make_report(options: Options) -> Text {
       }
   }
 
-  claim before read_places(_, terrain) {
+  claim before read_trail(_, terrain) {
+    any read_grid(file) returned read { file == options.grid and read == terrain }
+  }
+
+  claim before read_summits(_, terrain) {
     any read_grid(file) returned read { file == options.grid and read == terrain }
   }
 
@@ -88,8 +96,8 @@ fn make_report(options: Options) -> Text {
   }
 
   terrain = read_grid(options.grid)
-  trail = read_places(options.trail, terrain)
-  summits = read_places(options.summits, terrain)
+  trail = read_trail(options.trail, terrain)
+  summits = read_summits(options.summits, terrain)
 
   if options.walk is some(spacing) {
     steps = route.steps(trail, spacing)

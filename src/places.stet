@@ -1,9 +1,14 @@
 // Reads a list of trail points or summits: COLUMN ROW, and then an optional name, on each line.
+// A summit's line may end with its surveyed elevation, as in @3012.
 import printf
+import ./crossings { Line }
 import ./input { InputLine, Mistake }
 import ./terrain { Point, Terrain }
 
 pub data Place { point: Point, name: Text }
+
+// `surveyed` is none if sight lines to the summit end at the grid's elevation.
+pub data Summit { place: Place, surveyed: Int? = none }
 
 // The position is always shown, since a name may be missing or used twice.
 pub fn Place.label(self) -> Text {
@@ -11,15 +16,38 @@ pub fn Place.label(self) -> Text {
   if @name.is_empty() { position } else { "{printf.replace_control_chars(@name)} {position}" }
 }
 
-pub fn parse(text: Str, terrain: Terrain) -> List<Place> {
-  lines = input.uncommented_lines(text).filter(line => not line.text.is_blank())
-  places = lines.map(line => parse_place(line, terrain))
-  if places.is_empty() { fail Mistake { message: "there are no points" } }
-  places
+pub fn Summit.label(self) -> Text {
+  if @surveyed is some(elevation) { "{@place.label()} at {elevation}" } else { @place.label() }
 }
 
-fn parse_place(line: InputLine, terrain: Terrain) -> Place {
+pub fn Summit.line_from(self, start: Point) -> Line {
+  Line { start, end: @place.point, end_elevation: @surveyed }
+}
+
+pub fn parse(text: Str, terrain: Terrain) -> List<Place> {
+  place_lines(text).map(line => parse_place(line, line.text.words().list(), terrain))
+}
+
+pub fn parse_summits(text: Str, terrain: Terrain) -> List<Summit> {
+  place_lines(text).map(line => parse_summit(line, terrain))
+}
+
+fn place_lines(text: Str) -> List<InputLine> {
+  lines = input.uncommented_lines(text).filter(line => not line.text.is_blank())
+  if lines.is_empty() { fail Mistake { message: "there are no points" } }
+  lines
+}
+
+fn parse_summit(line: InputLine, terrain: Terrain) -> Summit {
   words = line.text.words().list()
+  last = words[words.size - 1]
+  number = last.strip_prefix("@") else return Summit { place: parse_place(line, words, terrain) }
+  surveyed = number.to_int()
+    else fail line.mistake("expected a whole number after @, but found \"{last.first_bytes(40)}\"")
+  Summit { place: parse_place(line, words[..words.size - 1], terrain), surveyed }
+}
+
+fn parse_place(line: InputLine, words: [Str], terrain: Terrain) -> Place {
   if words.size < 2 {
     fail line.mistake("expected a column, a row and an optional name")
   }

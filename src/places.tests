@@ -1,4 +1,6 @@
-fn read(text: Str) -> List<Place> { parse(text, Terrain { rows: [[1, 2, 3], [4, none, 6]] }) }
+const grid = Terrain { rows: [[1, 2, 3], [4, none, 6]] }
+
+fn read(text: Str) -> List<Place> { parse(text, grid) }
 
 fn mistake_in(text: Str) -> Text {
   _ = read(text) catch e { return "{e.line_number else 0}: {e.message}" }
@@ -36,4 +38,36 @@ test "a line that isn't a place is refused, and so is an empty list" {
   expect mistake_in("1") == "1: expected a column, a row and an optional name"
   expect mistake_in("1 0.5") == "1: expected a whole number, but found \"0.5\""
   expect mistake_in("# Nothing") == "0: there are no points"
+}
+
+// Returns the label of the summit on this line, or else the mistake.
+fn summit_on(line: Str) -> Text {
+  summits = parse_summits(line, grid) catch e { return "{e.line_number else 0}: {e.message}" }
+  summits[0].label()
+}
+
+test "a summit's last word may be its elevation, which isn't part of its name" {
+  expect summit_on("2 1 Great Horn @3012") == "Great Horn (2, 1) at 3012"
+  expect summit_on("2 1\t@-9999 \t") == "(2, 1) at -9999"
+  expect summit_on("2 1 @+050") == "(2, 1) at 50"
+  expect summit_on("2 1 @0") == "(2, 1) at 0"
+}
+
+test "any other @ is part of a name" {
+  expect summit_on("2 1 @5 @x @7") == "@5 @x (2, 1) at 7"
+  expect summit_on("2 1 Horn@5") == "Horn@5 (2, 1)"
+  expect summit_on("2 1 Horn @ 5") == "Horn @ 5 (2, 1)"
+  expect read("0 0 @5\n0 0 Camp @dusk").map(place => place.name) == ["@5", "Camp @dusk"]
+}
+
+test "a last word that begins with @ has to be a whole number" {
+  word = each("@", "@-", "@@5", "@5.0", "@5m", "@3,012", "@1e3", "@?", "@9223372036854775808")
+  expect summit_on("# Summits\n0 0\n2 1 Horn {word}")
+    == "3: expected a whole number after @, but found \"{word}\""
+}
+
+test "an elevation doesn't stand in for a column or a row" {
+  expect summit_on(each("@5", "1 @5")) == "1: expected a column, a row and an optional name"
+  expect summit_on("3 0 @5") == "1: column 3, row 0 is off the grid, where both count from 0"
+  expect summit_on("# Nothing @5") == "0: there are no points"
 }

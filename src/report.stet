@@ -1,10 +1,10 @@
 // Words the survey for a photographer.
-import ./places { Place }
+import ./places { Summit }
 import ./sight { Height, Ridge, Verdict }
 import ./survey { Combination, Viewpoint }
 import ./terrain { Point, Scale, Spot }
 
-pub fn text(viewpoints: [Viewpoint], summits: [Place], tripod: Height) -> Text {
+pub fn text(viewpoints: [Viewpoint], summits: [Summit], tripod: Height) -> Text {
   var report = "VIEWPOINTS at a tripod height of {tripod}\n"
   for combination in survey.combinations(viewpoints) {
     add_combination(edit report, combination, summits)
@@ -22,7 +22,7 @@ pub fn text(viewpoints: [Viewpoint], summits: [Place], tripod: Height) -> Text {
   report
 }
 
-fn add_combination(edit report: Text, combination: Combination, summits: [Place]) {
+fn add_combination(edit report: Text, combination: Combination, summits: [Summit]) {
   in_view = labels(summits, combination.in_view)
   report.add(
     if in_view.is_empty() { "\nNo summit in view\n" } else { "\nIn view: {in_view.join(" + ")}\n" }
@@ -35,7 +35,7 @@ fn add_combination(edit report: Text, combination: Combination, summits: [Place]
   }
 }
 
-pub fn labels(summits: [Place], is_chosen: [Bool]) -> List<Text> {
+pub fn labels(summits: [Summit], is_chosen: [Bool]) -> List<Text> {
   var chosen = List<Text>()
   for index, summit in summits {
     if is_chosen[index] { chosen.push(summit.label()) }
@@ -44,7 +44,7 @@ pub fn labels(summits: [Place], is_chosen: [Bool]) -> List<Text> {
   chosen
 }
 
-fn add_obstruction(edit report: Text, summit: Place, verdict: Verdict, tripod: Height) {
+fn add_obstruction(edit report: Text, summit: Summit, verdict: Verdict, tripod: Height) {
   match verdict {
     :visible => {}
     :blocked(height, ridges) => {

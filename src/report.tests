@@ -1,9 +1,11 @@
+import ./places { Place }
 import ./terrain { Terrain }
 
 fn at(column: Size, name: Str) -> Place { Place { point: Point { column, row: 0 }, name } }
 
 // Reports on one row, seen from its first point with a tripod height of 2.
-fn reported(elevations: List<Int?>, summits: [Place]) -> Text {
+fn reported(elevations: List<Int?>, tops: [Place]) -> Text {
+  summits = tops.map(place => Summit { place })
   text([survey.viewpoint(Terrain { rows: [elevations] }, at(0, "Hut"), summits, 2)], summits, 2)
 }
 

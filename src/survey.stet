@@ -1,9 +1,8 @@
 // Looks at every summit from every trail point, and groups the points by what they see.
-import ./crossings { Line }
-import ./places { Place }
+import ./places { Place, Summit }
 import ./sight { Height, Verdict }
 import ./terrain { Terrain }
-import ./visibility { is_in_view }
+import ./visibility { is_in_view, line_to }
 
 // A trail point, with a verdict for each summit in turn.
 pub data Viewpoint { place: Place, verdicts: List<Verdict> }
@@ -11,23 +10,18 @@ pub data Viewpoint { place: Place, verdicts: List<Verdict> }
 // The viewpoints that see the same summits. `in_view` has an entry for each summit in turn.
 pub data Combination { in_view: List<Bool>, viewpoints: List<Viewpoint> }
 
-pub fn viewpoint(terrain: Terrain, place: Place, summits: [Place], tripod: Height) -> Viewpoint {
+pub fn viewpoint(terrain: Terrain, place: Place, summits: [Summit], tripod: Height) -> Viewpoint {
   claim result.place == place and result.verdicts.size == summits.size
   claim every index, summit in summits {
-    result.in_view()[index]
-      == is_in_view(terrain, Line { start: place.point, end: summit.point }, tripod)
+    result.in_view()[index] == is_in_view(terrain, line_to(summit, place.point), tripod)
   }
 
   // Each verdict is passed on whole, with its heights, its ridges and its gap.
   claim every index, summit in summits {
-    result.verdicts[index]
-      == sight.look(terrain, Line { start: place.point, end: summit.point }, tripod)
+    result.verdicts[index] == sight.look(terrain, line_to(summit, place.point), tripod)
   }
 
-  verdicts = summits.map(summit => {
-    sight.look(terrain, Line { start: place.point, end: summit.point }, tripod)
-  })
-
+  verdicts = summits.map(summit => sight.look(terrain, summit.line_from(place.point), tripod))
   Viewpoint { place, verdicts }
 }
 

@@ -5,7 +5,7 @@ fn at(column: Size) -> Place { Place { point: Point { column, row: 0 }, name: ""
 // Returns each combination with its viewpoints' columns, for summits at both ends of one row.
 fn grouped(elevations: List<Int?>, trail: [Size]) -> List<(List<Bool>, List<Int>)> {
   terrain = Terrain { rows: [elevations] }
-  summits = [at(0), at(elevations.size - 1)]
+  summits = [at(0), at(elevations.size - 1)].map(place => Summit { place })
   combinations(trail.map(column => viewpoint(terrain, at(column), summits, 1))).map(combination => {
     (combination.in_view, combination.viewpoints.map(viewpoint => viewpoint.place.point.column))
   })

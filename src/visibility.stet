@@ -1,10 +1,15 @@
 // Defines what it means to see a summit, for the claims. It speaks of every rational fraction of
 // the way along a line, and not just of the crossings that the code tests. None of this runs.
 import ./crossings { Line }
+import ./places { Summit }
 import ./surface
 import ./terrain { Point, Spot, Terrain }
 
 part proofs/visibility
+
+pub spec fn line_to(summit: Summit, start: Point) -> Line {
+  Line { start, end: summit.place.point, end_elevation: summit.surveyed }
+}
 
 // The fraction `done / whole` of the way along a line. Its numbers have no limit.
 pub spec data Part { done: Int, whole: Int }

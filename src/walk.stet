@@ -1,11 +1,11 @@
 // Looks at a summit from every step of a walk, and divides the walk into stretches by what's seen.
 import ./crossings { Line }
-import ./places { Place }
+import ./places { Summit }
 import ./route { Step }
 import ./runs { Run }
 import ./sight { Height }
-import ./terrain { Point, Terrain }
-import ./visibility { is_in_view, is_obstructed }
+import ./terrain { Terrain }
+import ./visibility { is_in_view, is_obstructed, line_to }
 
 // `reach` is the greatest height that the camera can be lifted to.
 pub data Camera { tripod: Height, reach: Height } where tripod <= reach
@@ -35,9 +35,7 @@ pub data Best { run: Run, in_view: List<Bool> }
 // `views` has an entry for each summit in turn. `best` is none if no step sees a summit.
 pub data Findings { views: List<View>, best: Best? }
 
-spec fn line_from(step: Step, summit: Point) -> Line {
-  Line { start: step.place.point, end: summit }
-}
+spec fn line_from(step: Step, summit: Summit) -> Line { line_to(summit, step.place.point) }
 
 spec fn kind_of(terrain: Terrain, line: Line, camera: Camera) -> Kind {
   if is_in_view(terrain, line, camera.tripod) { return :in_view }
@@ -58,14 +56,14 @@ spec fn Outlook.kind(self) -> Kind {
 spec fn count_of(in_view: [Bool]) -> Int { in_view.count(is_visible => is_visible) }
 
 // Whether each summit in turn is visible from the step.
-spec fn seen_from(terrain: Terrain, step: Step, summits: [Place], camera: Camera) -> [Bool] {
-  summits.map(summit => is_in_view(terrain, line_from(step, summit.point), camera.tripod))
+spec fn seen_from(terrain: Terrain, step: Step, summits: [Summit], camera: Camera) -> [Bool] {
+  summits.map(summit => is_in_view(terrain, line_from(step, summit), camera.tripod))
 }
 
-pub fn findings(terrain: Terrain, steps: [Step], summits: [Place], camera: Camera) -> Findings {
+pub fn findings(terrain: Terrain, steps: [Step], summits: [Summit], camera: Camera) -> Findings {
   claim result.views.size == summits.size
   claim every index, summit in summits {
-    result.views[index] == view(terrain, steps, summit.point, camera)
+    result.views[index] == view(terrain, steps, summit, camera)
   }
 
   // The best run names just the summits that each of its steps sees, and no step sees more.
@@ -81,13 +79,13 @@ pub fn findings(terrain: Terrain, steps: [Step], summits: [Place], camera: Camer
       <= if result.best is some(chosen) { count_of(chosen.in_view) } else { 0 }
   }
 
-  views = summits.map(summit => view(terrain, steps, summit.point, camera))
+  views = summits.map(summit => view(terrain, steps, summit, camera))
   seen = List.filled_by(steps.size, at => views.map(each => each.is_in_view[at]))
   prove every at, step in steps { seen[at] == seen_from(terrain, step, summits, camera) }
   Findings { views, best: best(seen) }
 }
 
-fn view(terrain: Terrain, steps: [Step], summit: Point, camera: Camera) -> View {
+fn view(terrain: Terrain, steps: [Step], summit: Summit, camera: Camera) -> View {
   // Every step is in exactly one stretch, and the stretches are in walking order.
   claim every at in 0..steps.size { result.stretches.count(stretch => stretch.run.has(at)) == 1 }
   claim every stretch in result.stretches { stretch.run.last < steps.size }
@@ -154,10 +152,7 @@ fn view(terrain: Terrain, steps: [Step], summit: Point, camera: Camera) -> View 
     result.is_in_view[at] == is_in_view(terrain, line_from(step, summit), camera.tripod)
   }
 
-  sightings = steps.map(step => {
-    look(terrain, Line { start: step.place.point, end: summit }, camera)
-  })
-
+  sightings = steps.map(step => look(terrain, summit.line_from(step.place.point), camera))
   kinds = sightings.map(sighting => sighting.kind)
   View {
     stretches: runs.split(kinds).map(run => Stretch { run, outlook: outlook(sightings, run) }),

@@ -1,9 +1,12 @@
+import ./places { Place }
+import ./terrain { Point }
+
 fn at(column: Size) -> Point { Point { column, row: 0 } }
 
 // Walks through these columns of one row, looking at its last point from a tripod height of 2.
 fn walked(elevations: List<Int?>, columns: [Size], reach: Height) -> List<Stretch> {
   steps = columns.map(column => Step { place: Place { point: at(column), name: "" }, distance: 0 })
-  summit = at(elevations.size - 1)
+  summit = Summit { place: Place { point: at(elevations.size - 1), name: "" } }
   view(Terrain { rows: [elevations] }, steps, summit, Camera { tripod: 2, reach }).stretches
 }
 

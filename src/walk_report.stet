@@ -1,5 +1,5 @@
 // Words what a walk sees.
-import ./places { Place }
+import ./places { Summit }
 import ./report
 import ./route { Step }
 import ./runs { Run }
@@ -10,7 +10,7 @@ import ./walk { Findings, Outlook }
 pub fn text(
   steps: [Step],
   findings: Findings,
-  summits: [Place],
+  summits: [Summit],
   tripod: Height,
   reach: Height?,
 ) -> Text {
