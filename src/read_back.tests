@@ -87,8 +87,8 @@ fn read_verdict(text: Str, tripod: Int) -> Text {
     "needs {height}"
   } else if fields(text, "blocked, height unknown (at least * extra)") is some([extra]) {
     "needs at least {tripod + whole(extra)}"
-  } else if text == "unknown" {
-    "unknown"
+  } else if text == "unknown" or text == "blocked at any height" {
+    text
   } else {
     panic("can't read {text}")
   }
@@ -96,7 +96,11 @@ fn read_verdict(text: Str, tripod: Int) -> Text {
 
 fn Obstruction.read_detail(edit self, line: Str, tripod: Int) {
   if @gap is not none { panic("{line} follows the missing elevation") }
-  if fields(line, "    ridge at (*, *), elevation *: * extra") is some([x, y, z, extra]) {
+  if @verdict == "blocked at any height" {
+    some([ground]) = fields(line, "    the summit is below the grid's ground there, elevation *")
+      else panic("can't read {line}")
+    @verdict = "under {ground}"
+  } else if fields(line, "    ridge at (*, *), elevation *: * extra") is some([x, y, z, extra]) {
     @crests.push(Crest {
       column: decimal(x),
       row: decimal(y),
@@ -109,10 +113,18 @@ fn Obstruction.read_detail(edit self, line: Str, tripod: Int) {
   }
 }
 
-data Stop { at: Pair, name: Text }
+data Stop { at: Pair, name: Text, surveyed: Int? = none }
 data Scene { rows: List<List<Int?>>, trail: List<Stop>, summits: List<Stop> }
 
-fn Stop.label(self) -> Text { "{@name} ({@at.0}, {@at.1})".trim() }
+fn Stop.label(self) -> Text {
+  elevation = @surveyed.map(level => " at {level}") else ""
+  "{@name} ({@at.0}, {@at.1}){elevation}".trim()
+}
+
+fn Stop.line(self) -> Text {
+  elevation = @surveyed.map(level => " @{level}") else ""
+  "{@at.0} {@at.1} {@name}{elevation}"
+}
 
 // On grids this small, any number that's halfway between two hundredths is exact as a float.
 fn to_hundredths(number: F64) -> F64 { decimal(number.to_fixed(2)) }
@@ -120,14 +132,14 @@ fn to_hundredths(number: F64) -> F64 { decimal(number.to_fixed(2)) }
 fn Scene.obstruction(self, point: Stop, summit: Stop, tripod: Int) -> Obstruction {
   Obstruction {
     summit: summit.label(),
-    verdict: model.verdict(@rows, point.at, summit.at, tripod),
-    crests: model.crests(@rows, point.at, summit.at, tripod).map(crest => Crest {
+    verdict: model.verdict(@rows, point.at, summit.at, tripod, summit.surveyed),
+    crests: model.crests(@rows, point.at, summit.at, tripod, summit.surveyed).map(crest => Crest {
       column: to_hundredths(crest.column),
       row: to_hundredths(crest.row),
       elevation: to_hundredths(crest.elevation),
       camera_height: crest.camera_height,
     }),
-    gap: model.gap(@rows, point.at, summit.at),
+    gap: model.gap(@rows, point.at, summit.at, summit.surveyed),
   }
 }
 
@@ -190,7 +202,7 @@ fn Scene.grid_file(self, form: FileForm) -> Text {
 }
 
 fn places_file(stops: [Stop], form: FileForm) -> Text {
-  stops.map(stop => "{stop.at.0} {stop.at.1} {stop.name}").join(form.line_end)
+  stops.map(stop => stop.line()).join(form.line_end)
 }
 
 test "the report says just what the model does" (
@@ -201,11 +213,13 @@ test "the report says just what the model does" (
   form: FileForm,
 ) with scenarios {
   var rng = random.new(seed)
-  scene = Scene {
+  var scene = Scene {
     rows: model.random_terrain(seed, columns, rows, has_gaps).rows,
     trail: random_stops(edit rng, 12, columns, rows),
     summits: random_stops(edit rng, 4, columns, rows),
   }
+
+  for edit summit in scene.summits { summit.surveyed = model.random_surveyed(edit rng) }
 
   scenarios.run(main.main, autostart: false, () => {
     write_file("grid", scene.grid_file(form))

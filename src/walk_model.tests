@@ -5,10 +5,18 @@ import server/scenarios { CommandResult, run_command, write_file }
 import ./main
 import ./model { Pair, Side }
 
-data Stop { at: Pair, name: Text, distance: F64 = 0.0 }
+data Stop { at: Pair, name: Text, distance: F64 = 0.0, surveyed: Int? = none }
 data Scene { rows: List<List<Int?>>, tripod: Int, reach: Int }
 
-fn Stop.label(self) -> Text { "{@name} ({@at.0}, {@at.1})".trim() }
+fn Stop.label(self) -> Text {
+  elevation = @surveyed.map(level => " at {level}") else ""
+  "{@name} ({@at.0}, {@at.1}){elevation}".trim()
+}
+
+fn Stop.line(self) -> Text {
+  elevation = @surveyed.map(level => " @{level}") else ""
+  "{@at.0} {@at.1} {@name}{elevation}"
+}
 
 // On grids this small, any number that's halfway between two whole ones is exact as a float.
 fn rounded(number: F64) -> Int { (number + 0.5).floor().to_int() else panic("it's small") }
@@ -33,7 +41,7 @@ fn steps_of(trail: [Stop], spacing: Int) -> List<Stop> {
 }
 
 fn Scene.works(self, step: Stop, summit: Stop, height: Int) -> Bool {
-  model.verdict(@rows, step.at, summit.at, height) == "visible"
+  model.verdict(@rows, step.at, summit.at, height, summit.surveyed) == "visible"
 }
 
 // On these grids, a height that works is below 100.
@@ -47,8 +55,9 @@ fn Scene.least_height(self, steps: [Stop], summit: Stop) -> Int? {
 fn Scene.kind(self, step: Stop, summit: Stop) -> Text {
   if @works(step, summit, @tripod) { return "in view" }
   if @least_height([step], summit) is some(height) and height <= @reach { return "in reach" }
-  is_blocked = model.verdict(@rows, step.at, summit.at, @reach).starts_with("needs")
-  if is_blocked { "hidden" } else { "unknown" }
+  at_reach = model.verdict(@rows, step.at, summit.at, @reach, summit.surveyed)
+  if at_reach.starts_with("under") { return "hidden at any height" }
+  if at_reach.starts_with("needs") { "hidden" } else { "unknown" }
 }
 
 fn Scene.describe(self, stretch: [Stop], summit: Stop) -> Text {
@@ -113,16 +122,15 @@ fn grid_file(rows: [List<Int?>]) -> Text {
   rows.map(row => row.map(z => z.map(level => "{level}") else "?").join(" ")).join("\n")
 }
 
-fn places_file(stops: [Stop]) -> Text {
-  stops.map(stop => "{stop.at.0} {stop.at.1} {stop.name}").join("\n")
-}
+fn places_file(stops: [Stop]) -> Text { stops.map(stop => stop.line()).join("\n") }
 
 test "a walk's report says just what the model does" (seed: u64, has_gaps: Bool) with scenarios {
   var rng = random.new(seed)
   (columns, rows) = (6, 1 + rng.below(6))
   terrain = model.random_terrain(seed, columns, rows, has_gaps)
   trail = random_stops(edit rng, 8, columns, rows)
-  summits = random_stops(edit rng, 4, columns, rows)
+  var summits = random_stops(edit rng, 4, columns, rows)
+  for edit summit in summits { summit.surveyed = model.random_surveyed(edit rng) }
   spacing = [1, 7, 30, 1_000_000][rng.below(4)]
   steps = steps_of(trail, spacing)
   length = rounded(steps[steps.size - 1].distance)
