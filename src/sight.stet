@@ -2,7 +2,7 @@
 import ./crossings { Fraction, Line }
 import ./surface
 import ./terrain { Point, Spot, Terrain }
-import ./visibility { Part, is_in_view, is_mapped, is_obstructed }
+import ./visibility { Part, has_end_ground, is_buried, is_in_view, is_mapped, is_obstructed }
 
 part proofs/sight
 
@@ -49,9 +49,16 @@ spec fn is_gap(terrain: Terrain, line: Line, point: Point) -> Bool {
 
 pub fn look(terrain: Terrain, line: Line, tripod: Height) -> Verdict {
   claim (result is :visible) == is_in_view(terrain, line, tripod)
-  claim (result is :visible | :blocked(_, _)) == is_mapped(terrain, line)
-  claim (result is :blocked(_, _) | :blocked_with_gap(_, _, _))
+  claim (result is :visible | :blocked(_, _))
+    == (is_mapped(terrain, line) and not is_buried(terrain, line))
+  claim (result is :blocked(_, _) | :blocked_with_gap(_, _, _) | :buried(_))
     == is_obstructed(terrain, line, tripod)
+
+  // I'm told that no height works just when the line ends below the ground, and how high that is.
+  claim (result is :buried(_)) == is_buried(terrain, line)
+  claim if result is :buried(level) {
+    level == surface.level(terrain, line.end.column, line.end.row)
+  }
 
   // The suggested height works, as does any above it, and none below it does.
   claim if result is :blocked(suggested, _) {
@@ -96,7 +103,8 @@ pub fn look(terrain: Terrain, line: Line, tripod: Height) -> Verdict {
   crossings = line.crossings()
   for at, fraction in crossings {
     invariant (gap is none)
-      == every each in crossings[..at] { part_of(each).has_ground(terrain, line) }
+      == (end_ground is not none
+        and every each in crossings[..at] { part_of(each).has_ground(terrain, line) })
     invariant if gap is some(point) { is_gap(terrain, line, point) }
     invariant every each in crossings[..at] { least_height(terrain, line, each) <= camera_height }
     invariant camera_height == tripod

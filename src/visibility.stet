@@ -35,35 +35,53 @@ pub spec fn Part.depends_on(self, line: Line, point: Point) -> Bool {
   surface.depends_on(point.column, point.row, @x(line), @y(line), @whole)
 }
 
+// The elevation that the sight line ends at. This means nothing unless `has_ends`.
+pub spec fn end_level(terrain: Terrain, line: Line) -> Int {
+  line.end_elevation else surface.level(terrain, line.end.column, line.end.row)
+}
+
 // How far the sight line from a camera at `height` passes above the ground here, times `whole`.
 pub spec fn Part.clearance(self, terrain: Terrain, line: Line, height: Int) -> Int {
   camera = surface.level(terrain, line.start.column, line.start.row) + height
-  summit = surface.level(terrain, line.end.column, line.end.row)
-  @blend(camera, summit) - surface.ground(terrain, @x(line), @y(line), @whole)
+  @blend(camera, end_level(terrain, line)) - surface.ground(terrain, @x(line), @y(line), @whole)
 }
 
 pub spec fn Part.blocks(self, terrain: Terrain, line: Line, height: Int) -> Bool {
   @has_ground(terrain, line) and @clearance(terrain, line, height) <= 0
 }
 
+pub spec fn has_end_ground(terrain: Terrain, line: Line) -> Bool {
+  surface.is_known(terrain, line.end.column, line.end.row)
+}
+
+// The elevations of both of the sight line's ends are known.
 pub spec fn has_ends(terrain: Terrain, line: Line) -> Bool {
   surface.is_known(terrain, line.start.column, line.start.row)
-    and surface.is_known(terrain, line.end.column, line.end.row)
+    and (line.end_elevation is not none or has_end_ground(terrain, line))
+}
+
+// The sight line ends below ground that's known.
+pub spec fn is_buried(terrain: Terrain, line: Line) -> Bool {
+  has_ends(terrain, line)
+    and has_end_ground(terrain, line)
+    and end_level(terrain, line) < surface.level(terrain, line.end.column, line.end.row)
 }
 
 // No elevation along the line is missing.
 pub spec fn is_mapped(terrain: Terrain, line: Line) -> Bool {
   has_ends(terrain, line)
+    and has_end_ground(terrain, line)
     and (line.start == line.end or every part: Part {
       if part.is_between_ends() { part.has_ground(terrain, line) }
     })
 }
 
-// Somewhere between its ends, the sight line touches or enters ground that's known.
+// The sight line ends below ground that's known, or touches or enters some between its ends.
 pub spec fn is_obstructed(terrain: Terrain, line: Line, height: Int) -> Bool {
-  has_ends(terrain, line) and line.start != line.end and any part: Part {
-    part.is_between_ends() and part.blocks(terrain, line, height)
-  }
+  is_buried(terrain, line)
+    or (has_ends(terrain, line) and line.start != line.end and any part: Part {
+      part.is_between_ends() and part.blocks(terrain, line, height)
+    })
 }
 
 pub spec fn is_in_view(terrain: Terrain, line: Line, height: Int) -> Bool {
@@ -75,18 +93,19 @@ pub spec fn Part.is_crossing(self, line: Line) -> Bool {
   @is_between_ends() and line.is_cut_into(@whole)
 }
 
-// Testing the crossings tells all that there is to know about a line.
+// Testing the crossings and the ends tells all that there is to know about a line.
 pub proof fn crossings_suffice(terrain: Terrain, line: Line, height: Int) {
-  require has_ends(terrain, line), line.start != line.end, height >= 0
-  claim is_mapped(terrain, line) == every part: Part {
-    if part.is_crossing(line) { part.has_ground(terrain, line) }
-  }
+  require has_ends(terrain, line), not is_buried(terrain, line), line.start != line.end, height >= 0
+  claim is_mapped(terrain, line)
+    == (has_end_ground(terrain, line) and every part: Part {
+      if part.is_crossing(line) { part.has_ground(terrain, line) }
+    })
 
   claim is_obstructed(terrain, line, height) == any part: Part {
     part.is_crossing(line) and part.blocks(terrain, line, height)
   }
 
-  if every part: Part {
+  if has_end_ground(terrain, line) and every part: Part {
     if part.is_crossing(line) { part.has_ground(terrain, line) }
   } {
     prove every part: Part {

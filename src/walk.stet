@@ -5,7 +5,7 @@ import ./route { Step }
 import ./runs { Run }
 import ./sight { Height }
 import ./terrain { Terrain }
-import ./visibility { is_in_view, is_obstructed, line_to }
+import ./visibility { is_buried, is_in_view, is_obstructed, line_to }
 
 // `reach` is the greatest height that the camera can be lifted to.
 pub data Camera { tripod: Height, reach: Height } where tripod <= reach
@@ -40,6 +40,7 @@ spec fn line_from(step: Step, summit: Summit) -> Line { line_to(summit, step.pla
 spec fn kind_of(terrain: Terrain, line: Line, camera: Camera) -> Kind {
   if is_in_view(terrain, line, camera.tripod) { return :in_view }
   if is_in_view(terrain, line, camera.reach) { return :in_reach }
+  if is_buried(terrain, line) { return :buried }
   if is_obstructed(terrain, line, camera.reach) { :hidden } else { :unknown }
 }
 

@@ -8,7 +8,7 @@ spec fn least_height(terrain: Terrain, line: Line, fraction: Fraction) -> Int {
   part = part_of(fraction)
   if not part.has_ground(terrain, line) { return 0 }
   base = surface.level(terrain, line.start.column, line.start.row)
-  summit = surface.level(terrain, line.end.column, line.end.row)
+  summit = visibility.end_level(terrain, line)
   ground = surface.ground(terrain, part.x(line), part.y(line), part.whole)
   max((ground - summit * part.done).floor_div(part.whole - part.done) + 1 - base, 0)
 }
@@ -20,7 +20,7 @@ proof fn least_height_is_least(terrain: Terrain, line: Line, fraction: Fraction,
 
   part = part_of(fraction)
   base = surface.level(terrain, line.start.column, line.start.row)
-  summit = surface.level(terrain, line.end.column, line.end.row)
+  summit = visibility.end_level(terrain, line)
   ground = surface.ground(terrain, part.x(line), part.y(line), part.whole)
   floor_bound(ground - summit * part.done, part.whole - part.done, base + height)
 }
@@ -64,9 +64,11 @@ proof fn is_listed(line: Line, crossings: [Fraction], part: Part) {
 }
 
 proof fn gaps_decide(terrain: Terrain, line: Line, crossings: [Fraction]) {
-  require visibility.has_ends(terrain, line), lists_crossings(line, crossings)
+  require visibility.has_ends(terrain, line), not is_buried(terrain, line)
+  require lists_crossings(line, crossings)
   claim is_mapped(terrain, line)
-    == every fraction in crossings { part_of(fraction).has_ground(terrain, line) }
+    == (has_end_ground(terrain, line)
+      and every fraction in crossings { part_of(fraction).has_ground(terrain, line) })
 
   prove every part: Part {
     if part.is_crossing(line) {
@@ -80,7 +82,8 @@ proof fn gaps_decide(terrain: Terrain, line: Line, crossings: [Fraction]) {
 }
 
 proof fn heights_decide(terrain: Terrain, line: Line, crossings: [Fraction], height: Int) {
-  require visibility.has_ends(terrain, line), lists_crossings(line, crossings), height >= 0
+  require visibility.has_ends(terrain, line), not is_buried(terrain, line)
+  require lists_crossings(line, crossings), height >= 0
   claim is_obstructed(terrain, line, height)
     == any fraction in crossings { height < least_height(terrain, line, fraction) }
 

@@ -208,15 +208,19 @@ proof fn changes_evenly(
     surface.level(terrain, line.start.column, line.start.row)
       + height
       - triangle.plane(terrain, first),
-    surface.level(terrain, line.end.column, line.end.row) - triangle.plane(terrain, last),
+    end_level(terrain, line) - triangle.plane(terrain, last),
   )
 
   surface.any_triangle_agrees(terrain, triangle, part.x(line), part.y(line), part.whole)
 }
 
 proof fn at_ends(terrain: Terrain, line: Line, height: Int, part: Part) {
-  require has_ends(terrain, line), part.whole > 0, height >= 0
-  claim if part.done == 0 or part.done == part.whole {
+  require has_ends(terrain, line), not is_buried(terrain, line), part.whole > 0, height >= 0
+  claim if part.done == part.whole {
+    part.has_ground(terrain, line) == has_end_ground(terrain, line)
+  }
+
+  claim if part.done == 0 or (part.done == part.whole and has_end_ground(terrain, line)) {
     part.has_ground(terrain, line) and part.clearance(terrain, line, height) >= 0
   }
 
@@ -228,13 +232,15 @@ proof fn at_ends(terrain: Terrain, line: Line, height: Int, part: Part) {
   }
 }
 
-// Ground can only be missing, or block the view, where it also does at a crossing.
+// Ground can only be missing, or block the view, where it also does at a crossing or the end.
 proof fn follows_crossings(terrain: Terrain, line: Line, height: Int, part: Part) {
   require has_ends(terrain, line), line.start != line.end, height >= 0, part.is_between_ends()
+  require not is_buried(terrain, line)
 
   spec from = span_around(line, part).from
   spec to = span_around(line, part).to
   claim part.has_ground(terrain, line)
+    or not has_end_ground(terrain, line)
     or (from.is_crossing(line) and not from.has_ground(terrain, line))
     or (to.is_crossing(line) and not to.has_ground(terrain, line))
   claim not part.blocks(terrain, line, height)
@@ -251,7 +257,7 @@ proof fn follows_crossings(terrain: Terrain, line: Line, height: Int, part: Part
   span_is_in_triangle(line, part, part)
   span_is_in_triangle(line, part, to)
 
-  // The span may reach an end of the line, where the sight line is never below the ground.
+  // The span may reach an end of the line, where the sight line is never below known ground.
   at_ends(terrain, line, height, from)
   at_ends(terrain, line, height, to)
   within_triangle(terrain, line, height, triangle, span, part)
@@ -292,7 +298,7 @@ proof fn within_triangle(
       surface.level(terrain, line.start.column, line.start.row)
         + height
         - triangle.plane(terrain, first),
-      surface.level(terrain, line.end.column, line.end.row) - triangle.plane(terrain, last),
+      end_level(terrain, line) - triangle.plane(terrain, last),
     )
   }
 }
