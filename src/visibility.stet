@@ -140,3 +140,18 @@ pub proof fn gaps_hide_nothing(terrain: Terrain, truth: Terrain, line: Line, hei
     }
   }
 }
+
+// However high the camera is, a line that ends below the ground has gone into it before its end. So
+// calling it obstructed takes away no view that's really there.
+pub proof fn buried_line_enters_ground(terrain: Terrain, line: Line, height: Int) {
+  require is_buried(terrain, line), is_mapped(terrain, line), height >= 0
+  claim any part: Part {
+    part.is_between_ends() and part.blocks(terrain, line, height)
+  }
+
+  if line.start == line.end {
+    enters_own_ground(terrain, line, height)
+  } else {
+    enters_last_triangle(terrain, line, height)
+  }
+}

@@ -302,3 +302,59 @@ proof fn within_triangle(
     )
   }
 }
+
+spec fn last_of(pieces: Int) -> Part { Part { done: pieces - 1, whole: pieces } }
+
+// If a triangle holds the line's end, a buried line is below its plane from close enough to there.
+proof fn sinks_below(
+  terrain: Terrain,
+  line: Line,
+  height: Int,
+  triangle: surface.Triangle,
+  pieces: Int,
+) {
+  require is_buried(terrain, line), pieces > 1, pieces > lead(terrain, line, height, triangle)
+  require line_end().weights(line, triangle).is_inside(),
+    last_of(pieces).weights(line, triangle).is_inside()
+  claim last_of(pieces).clearance(terrain, line, height) <= 0
+
+  changes_evenly(terrain, line, height, triangle, line_end())
+  changes_evenly(terrain, line, height, triangle, last_of(pieces))
+  prove line_end().clearance(terrain, line, height) < 0
+}
+
+// How far the camera is above the triangle's plane.
+spec fn lead(terrain: Terrain, line: Line, height: Int, triangle: surface.Triangle) -> Int {
+  surface.level(terrain, line.start.column, line.start.row)
+    + height
+    - triangle.plane(terrain, line_start().weights(line, triangle))
+}
+
+proof fn enters_own_ground(terrain: Terrain, line: Line, height: Int) {
+  require is_buried(terrain, line), line.start == line.end, height >= 0
+  claim last_of(height + 2).blocks(terrain, line, height)
+
+  triangle = surface.Triangle { column: line.end.column, row: line.end.row, is_upper: true }
+  changes_evenly(terrain, line, height, triangle, last_of(height + 2))
+  sinks_below(terrain, line, height, triangle, height + 2)
+}
+
+proof fn enters_last_triangle(terrain: Terrain, line: Line, height: Int) {
+  require is_buried(terrain, line), line.start != line.end
+  claim any part: Part {
+    part.is_between_ends() and part.clearance(terrain, line, height) <= 0
+  }
+
+  // This part is past every crossing, so its span runs to the end.
+  near = last_of(right(line).abs() + down(line).abs() + 3)
+  span = span_around(line, near)
+  span_ends_at_crossings(line, near)
+  prove span.to.done == span.to.whole
+
+  triangle = triangle_around(line, near)
+  pieces = max(near.whole, lead(terrain, line, height, triangle) + 1)
+  order_is_transitive(span.from, near, last_of(pieces))
+  span_is_in_triangle(line, near, last_of(pieces))
+  span_is_in_triangle(line, near, line_end())
+  sinks_below(terrain, line, height, triangle, pieces)
+}
