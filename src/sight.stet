@@ -155,6 +155,34 @@ pub fn look(terrain: Terrain, line: Line, tripod: Height) -> Verdict {
   }
 }
 
+// The verdicts are of the same kind, with the same height or lower bound.
+spec fn Verdict.agrees_with(self, other: Verdict) -> Bool {
+  match self {
+    :visible | :buried(_) => other == self
+    :blocked(height, _) => other is :blocked(same, _) and same == height
+    :blocked_with_gap(bound, _, _) => other is :blocked_with_gap(same, _, _) and same == bound
+    :unknown(_) => other is :unknown(_)
+  }
+}
+
+// Ending a line at the elevation that the grid already has there changes no verdict or height.
+pub proof fn own_elevation_changes_nothing(terrain: Terrain, line: Line, tripod: Height) {
+  require line.end_elevation == terrain.elevation(line.end.column, line.end.row)
+
+  spec plain = Line { ..line, end_elevation: none }
+  claim if look(terrain, line, tripod) returns surveyed {
+    if look(terrain, plain, tripod) returns unsurveyed { surveyed.agrees_with(unsurveyed) }
+  }
+
+  // The same heights are obstructed on both lines, so neither verdict's can be the lower.
+  same_view(terrain, line, plain, tripod)
+  if look(terrain, line, tripod) returns surveyed {
+    if look(terrain, plain, tripod) returns unsurveyed {
+      same_view(terrain, line, plain, min(surveyed.height(), unsurveyed.height()))
+    }
+  }
+}
+
 // Returns the smallest whole camera height whose sight line passes strictly above the ground at
 // `fraction` of the way. `ground` is the elevation there times `fraction.whole`.
 fn height_to_clear(ground: i128, fraction: Fraction, base: Int, summit: Int) -> i128 {

@@ -25,6 +25,20 @@ pub fn viewpoint(terrain: Terrain, place: Place, summits: [Summit], tripod: Heig
   Viewpoint { place, verdicts }
 }
 
+// A summit's verdict doesn't depend on the other summits, or on their elevations.
+pub proof fn summits_stand_alone(
+  terrain: Terrain,
+  place: Place,
+  summits: [Summit],
+  changed: [Summit],
+  tripod: Height,
+  index: Size,
+) {
+  require index < summits.size, index < changed.size, summits[index] == changed[index]
+  claim viewpoint(terrain, place, summits, tripod).verdicts[index]
+    == viewpoint(terrain, place, changed, tripod).verdicts[index]
+}
+
 fn Viewpoint.in_view(self) -> List<Bool> { @verdicts.map(verdict => verdict is :visible) }
 
 // Those with the most summits come first. Ties, and the viewpoints in each, are in trail order.

@@ -86,6 +86,20 @@ pub fn findings(terrain: Terrain, steps: [Step], summits: [Summit], camera: Came
   Findings { views, best: best(seen) }
 }
 
+// A summit's stretches don't depend on the other summits, or on their elevations.
+pub proof fn summits_stand_alone(
+  terrain: Terrain,
+  steps: [Step],
+  summits: [Summit],
+  changed: [Summit],
+  camera: Camera,
+  index: Size,
+) {
+  require index < summits.size, index < changed.size, summits[index] == changed[index]
+  claim findings(terrain, steps, summits, camera).views[index]
+    == findings(terrain, steps, changed, camera).views[index]
+}
+
 fn view(terrain: Terrain, steps: [Step], summit: Summit, camera: Camera) -> View {
   // Every step is in exactly one stretch, and the stretches are in walking order.
   claim every at in 0..steps.size { result.stretches.count(stretch => stretch.run.has(at)) == 1 }
