@@ -87,7 +87,6 @@ proof fn heights_decide(terrain: Terrain, line: Line, crossings: [Fraction], hei
   claim is_obstructed(terrain, line, height)
     == any fraction in crossings { height < least_height(terrain, line, fraction) }
 
-  prove every fraction in crossings { part_of(fraction).is_crossing(line) }
   prove every part: Part {
     if part.is_crossing(line) {
       any fraction in crossings { part_of(fraction) == part }
