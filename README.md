@@ -48,7 +48,8 @@ The exit code is 0 for any report, 2 for a mistake in the input, and 3 if output
   with an ESRI ASCII grid header, whose `ncols` and `nrows` have to match. Its `NODATA_value`
   marks one more number as missing.
 - **The trail and the summits** have `COLUMN ROW` and an optional name on each line. Both numbers
-  count from 0 at the grid's top left, even if a header gives map coordinates.
+  count from 0 at the grid's top left, even if a header gives map coordinates. A summit's line may
+  end with its [surveyed elevation](#giving-a-summit-its-surveyed-elevation), as in `@3012`.
 - **The tripod height** is a whole number, 0 or more, in the elevations' unit.
 - **`--walk SPACING`** is the distance between neighboring columns or rows, in any unit. It's a
   whole number from 1 to 1000000.
@@ -62,13 +63,15 @@ lines, and lines that begin with `#`, are skipped.
 
 ## Reading the report
 Each grid square is two flat triangles, split from top left to bottom right. A sight line runs
-straight from the camera to the ground at the summit, so the Earth's curve is left out. Each trail
-point is listed once, under exactly the summits that it sees, and each other summit is one of these:
+straight from the camera to the ground at the summit, or to its surveyed elevation, so the Earth's
+curve is left out. Each trail point is listed once, under exactly the summits that it sees, and each
+other summit is one of these:
 
 | Verdict | Meaning |
 |-|-|
 | blocked, needs camera height H | The line touches or enters the ground. H is the smallest whole height above the ground that works, and "extra" is what that adds to the tripod. |
 | blocked, height unknown | Known ground is in the way, and an elevation along the line is missing too. So there's only a lower bound. |
+| blocked at any height | The summit's surveyed elevation is below the grid's, so the line ends underground. |
 | unknown | An elevation along the line is missing, and no known ground can be shown to block it. |
 
 A ridge is an unbroken stretch of ground that reaches the sight line. Ridges are listed from the
@@ -118,16 +121,41 @@ Each summit's stretches are in walking order. A stretch is a run of steps of one
 | in view | The summit is visible from the tripod. |
 | in reach | It's blocked, but a height up to the reach works. The height that's given is the smallest that works at every step of the stretch. |
 | hidden | Known ground blocks it even at the reach. The easiest step has the smallest height that's known to work, and is the earliest on a tie. If every step's line has a missing elevation, it's "hidden, height unknown". |
+| hidden at any height | The summit's surveyed elevation is below the grid's. |
 | unknown | An elevation along the line is missing, and no known ground can be shown to block it at the reach. |
 
 "Best" is the run of steps that all see the same summits from the tripod, with the most summits,
 then the most steps, then the earliest.
 
+## Giving a summit its surveyed elevation
+A grid rounds off a sharp peak. To look at its real tip, end the summit's line with `@` and a whole
+number in the grid's unit, which may be negative:
+
+    7 1 Great Horn @3012
+    7 5 @2870
+
+Sight lines to that summit then end at that elevation, with or without `--walk`, and the reports
+call these two `Great Horn (7, 1) at 3012` and `(7, 5) at 2870`. Each line stands alone, so one
+place can be listed twice, with different elevations.
+
+A last word that begins with `@` and isn't such a number is refused. Any earlier word with an `@` is
+part of the name, as is any in the trail.
+
+The ground stays as the grid gives it. So a tip hides no other summit, and doesn't fill in a missing
+grid point. An elevation that's below the grid's puts the summit underground, where no camera sees
+it. The report then says so, in place of any ridges:
+
+      Horn (7, 1) at 185: blocked at any height
+        the summit is below the grid's ground there, elevation 190
+
+To look at the grid's own summit there, leave out the `@` word.
+
 ## Limits
 - **Any other mark for a missing elevation,** such as -999 or 32767, is read as ground unless the
   header names it, and can give a view that isn't there.
 - **Ground can't lie below -9998.** A grid that really goes so low has to be raised by a constant,
-  which changes no verdict. Raise only the real elevations, and leave the marks as they are.
+  which changes no verdict. Raise only the real elevations, including any surveyed ones, and leave
+  the marks as they are.
 - **A number that doesn't fit in 64 bits is refused,** even if it's meant as a mark.
 - **The Earth is flat.** Its real curve lifts the ground at the middle of a line by about 2 m on a
   10 km line, 50 m on a 50 km one and 200 m on a 100 km one. So a 100 m hill across 50 km of plain
@@ -150,28 +178,37 @@ then the most steps, then the earliest.
 - Whatever its header says, the grid that's surveyed has no ground at -9999 or lower. That such a
   number, or the header's mark, is read as missing in its own place is only tested.
 
-**A sight line,** for any grid and tripod height (the claims are on `look`, in src/sight.stet):
+**A sight line,** for any grid, tripod height and surveyed elevation (the claims are on `look`, in src/sight.stet):
 - A summit is visible exactly when no elevation along the line is missing, and the line is strictly
   above the ground everywhere between its ends. That covers every rational fraction of the way, and
-  not just the edge crossings that the program tests (src/visibility.stet).
-- It's blocked exactly when both ends have elevations, and the line touches or enters known ground.
-- A suggested camera height works, and no smaller whole number does. A blocked line gets one exactly
-  when none of its elevations is missing. Otherwise, no height below the lower bound clears the
-  known ground.
+  not just the edge crossings that the program tests (src/visibility.stet). From its own grid point,
+  it's visible exactly when that has an elevation, and the summit isn't surveyed below it.
+- It's blocked exactly when both ends have elevations, and the line touches or enters known ground,
+  or ends below it.
+- It's blocked at any height exactly when the trail point has an elevation, and the summit is
+  surveyed below the grid's. If no elevation along it is missing, such a line really does meet the
+  ground before its end, however high the camera is (src/visibility.stet).
+- A suggested camera height works, and no smaller whole number does. Any other blocked line gets one
+  exactly when none of its elevations is missing. Otherwise, no height below the lower bound clears
+  the known ground.
 - Whatever really stands where elevations are missing, a visible summit would still be visible, and
   a blocked one still blocked (src/visibility.stet).
-- A blocked line has at least one ridge, and the greatest of its ridges' heights is the suggested
-  height, or the lower bound.
+- A line with a suggested height or a lower bound has at least one ridge, and that's the greatest of
+  its ridges' heights.
 - Each ridge's position is on the line, between its ends, and has the elevation that's given. The
   ground there reaches the sight line, and the ridge's height is the smallest that clears that spot.
 - A grid point that's said to be missing has no elevation, and the ground under the line depends on
   it.
+- Giving a summit the grid's own elevation changes no line's verdict, suggested height or lower
+  bound. That its ridges and the missing point that's named stay the same too is only tested.
 
 **The survey** (src/survey.stet and src/main.stet):
 - The code that words the report is given every trail point that was read, in order, each with those
   verdicts unchanged, for the grid, summits and tripod height on the command line.
 - Each trail point is grouped under exactly the summits that it sees. No group is empty or repeated,
   those with the most summits come first, and each keeps its points in trail order.
+- A summit's verdicts, ridges and heights don't depend on any other summit or its surveyed
+  elevation. Nor do its stretches on a walk (src/walk.stet).
 - If a survey or a walk ends with exit code 0, its whole report was printed, and nothing else.
 
 **A walk** (src/route.stet, src/walk.stet and src/main.stet):
@@ -197,7 +234,8 @@ of either report, including the use of the groups and the rounding of ridges. Th
 that finish, and don't show that a valid input is accepted.
 
 **Only tested:**
-- The rest of reading the files, and the command line, including that a repeated option is refused.
+- The rest of reading the files, including a summit's `@` word, and the command line, including that
+  a repeated option is refused.
 - Where one ridge ends and the next begins, that none is left out, their order, and which spot each
   is listed by. Also which of a line's missing points is named. These, and the verdicts, are
   compared with a slow model on every line of random grids (src/sight_model.tests).
@@ -211,7 +249,7 @@ that finish, and don't show that a valid input is accepted.
   6 by 6.
 - Size. test/large.sh surveys 1,000 trail points and 10 summits on a grid of 3,601 by 3,601, which
   takes about 4 seconds and 180 MB. It also walks 3,601 steps there, which takes about 7 seconds and
-  no more memory.
+  no more memory. It does both with surveyed elevations too.
 
 **Checked at run time:** that numbers in the input fit in 64 bits, that no arithmetic overflows, and
 that no index is out of range.
