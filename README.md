@@ -178,7 +178,8 @@ To look at the grid's own summit there, leave out the `@` word.
 - Whatever its header says, the grid that's surveyed has no ground at -9999 or lower. That such a
   number, or the header's mark, is read as missing in its own place is only tested.
 
-**A sight line,** for any grid, tripod height and surveyed elevation (the claims are on `look`, in src/sight.stet):
+**A sight line,** for any grid, tripod height and surveyed elevation (the claims are on `look`, in
+  src/sight.stet):
 - A summit is visible exactly when no elevation along the line is missing, and the line is strictly
   above the ground everywhere between its ends. That covers every rational fraction of the way, and
   not just the edge crossings that the program tests (src/visibility.stet). From its own grid point,
