@@ -174,28 +174,33 @@ To look at the grid's own summit there, leave out the `@` word.
   coordinate and a name that begins with a number, that number is read as a coordinate.
 
 ## What's proved
+Below, a summit is "visible" or "seen", and a height "works", only if that's known. A line with a
+missing elevation never counts, even if it's really clear. So where the grid has gaps, a walk may
+have an easier step, or one that sees more summits, than the one that's named.
+
 **The grid** (src/grid_file.stet and src/main.stet):
-- Whatever its header says, the grid that's surveyed has no ground at -9999 or lower. That such a
-  number, or the header's mark, is read as missing in its own place is only tested.
+- Whatever the header says, no number of -9999 or lower is used as ground. That such a number, or
+  the header's mark, is read as missing in its own place is only tested.
 
 **A sight line,** for any grid, tripod height and surveyed elevation (the claims are on `look`, in
-  src/sight.stet):
+src/sight.stet):
 - A summit is visible exactly when no elevation along the line is missing, and the line is strictly
   above the ground everywhere between its ends. That covers every rational fraction of the way, and
   not just the edge crossings that the program tests (src/visibility.stet). From its own grid point,
   it's visible exactly when that has an elevation, and the summit isn't surveyed below it.
-- It's blocked exactly when both ends have elevations, and the line touches or enters known ground,
-  or ends below it.
+- It's blocked exactly when the line touches, enters or ends below known ground. Both of its ends
+  need an elevation for that, and the summit's may be a surveyed one.
 - It's blocked at any height exactly when the trail point has an elevation, and the summit is
   surveyed below the grid's. If no elevation along it is missing, such a line really does meet the
   ground before its end, however high the camera is (src/visibility.stet).
-- A suggested camera height works, and no smaller whole number does. Any other blocked line gets one
-  exactly when none of its elevations is missing. Otherwise, no height below the lower bound clears
-  the known ground.
+- Every other blocked line gets a suggested camera height, unless an elevation along it is missing.
+  That height works, and no smaller whole number does.
+- If one is missing, the line gets a lower bound instead ("at least 3 extra"), which is the smallest
+  whole height that clears the known ground.
 - Whatever really stands where elevations are missing, a visible summit would still be visible, and
   a blocked one still blocked (src/visibility.stet).
-- A line with a suggested height or a lower bound has at least one ridge, and that's the greatest of
-  its ridges' heights.
+- A line with a suggested height or a lower bound has a ridge that needs just that height, and none
+  that needs more.
 - Each ridge's position is on the line, between its ends, and has the elevation that's given. The
   ground there reaches the sight line, and the ridge's height is the smallest that clears that spot.
 - A grid point that's said to be missing has no elevation, and the ground under the line depends on
@@ -203,14 +208,14 @@ To look at the grid's own summit there, leave out the `@` word.
 - Giving a summit the grid's own elevation changes no line's verdict, suggested height or lower
   bound. That its ridges and the missing point that's named stay the same too is only tested.
 
-**The survey** (src/survey.stet and src/main.stet):
+**The viewpoints,** without `--walk` (src/survey.stet and src/main.stet):
 - The code that words the report is given every trail point that was read, in order, each with those
   verdicts unchanged, for the grid, summits and tripod height on the command line.
 - Each trail point is grouped under exactly the summits that it sees. No group is empty or repeated,
   those with the most summits come first, and each keeps its points in trail order.
 - A summit's verdicts, ridges and heights don't depend on any other summit or its surveyed
   elevation. Nor do its stretches on a walk (src/walk.stet).
-- If a survey or a walk ends with exit code 0, its whole report was printed, and nothing else.
+- With or without `--walk`, exit code 0 means that the whole report was printed, and nothing else.
 
 **A walk** (src/route.stet, src/walk.stet and src/main.stet):
 - It starts at the first waypoint, ends at the last one's place, and has a step with the place and
@@ -230,8 +235,9 @@ To look at the grid's own summit there, leave out the `@` word.
   spacing and heights on the command line.
 
 **Where the proofs stop.** Apart from the rule about the grid, they begin once the files have been
-read, so an elevation counts as missing only if it was read as missing. They don't cover the wording
-of either report, including the use of the groups and the rounding of ridges. They're about runs
+read. So a row that's skipped, a mark that's read as ground, or an `@` word that's read as part of a
+name can still give a wrong verdict. REVIEWS.md has examples. The proofs don't cover how the results
+are written into either report, including the groups and the rounding of ridges. They're about runs
 that finish, and don't show that a valid input is accepted.
 
 **Only tested:**
