@@ -67,3 +67,48 @@ as (1, 2).
 - Size. On a rough 3,601 by 3,601 grid with 10 surveyed summits, 1,000 points took 2 s, and a walk
   of 3,601 waypoints took 13 s, each in 215 MB. On a 30 by 30 grid with 20 summits, 100,000 points
   took 2.5 s and 563 MB, and walking them took 19 s and 1.1 GB, for a report of 538 MB.
+
+## 2027-01-07, a second review, of commit c250016
+I found no new bug. The two above are still open, and I saw both again.
+
+### For the owner to decide
+These follow README.md or NOTES.md, but could hurt a user. Each was tried with `--tripod 2`, and
+gave exit code 0 and no warning. The first three give a view that isn't there.
+- **A space between thousands splits a spreadsheet's cell into two elevations.** With the row
+  `1 100<tab>1 100<tab>1 900<tab>1 200`, the summit `3 0` is `In view` from `1 0`. Without the
+  spaces, it's `blocked, needs camera height 1501`. This goes unnoticed if every row has equally
+  many such numbers, as when the whole grid is above 1,000. An `ncols` header catches it, and a
+  comma or a no-break space in a number is refused.
+- **An empty cell vanishes from a grid of one column,** such as a profile, since it's a blank line.
+  With the lines `100`, nothing, `100` and `100`, the summit `0 2` is `In view` from `0 0`, across
+  the missing elevation. With `?` there it's `unknown`, and with two columns or `nrows` it's
+  refused.
+- **A trail or summits file that's cut short is accepted.** README.md gives that limit only for the
+  grid. With 13 rows of `100`, except for `500` in row 5, the summit `0 0` needs a height of 961
+  from `0 12 Hut`. Cut to `0 1`, that's another point, and it's `In view`. A cut `@` word is read
+  as a lower elevation.
+- **A walk's distances are wrong if the grid's cells aren't square,** even where the header says so.
+  With `dx 20` and `dy 30`, going one column across and one row down is 50. It's 40 with
+  `--walk 20`, and 60 with `--walk 30`. A one-second tile of the Alps has cells of about 21 by 31 m.
+  The verdicts aren't affected. README.md's limits don't mention this.
+- **"Best" counts the summit that I'm standing on.** Take the grid `40 40 0 0 0 100`, the summits
+  `0 0 Knob` and `5 0 Horn`, and a walk from `4 0` to `0 0`. The best run is the top of the Knob,
+  for "Knob + Horn", though no photograph from there shows both peaks.
+- **A flat top can hide its own summit.** On `100 100 100 100 300 300`, from `0 0`, the summit `4 0`
+  is in view, but `5 0` needs a height of 201, or 161 with `@310`. The ridge that's listed is the
+  same peak's near edge, so the verdict turns on which of two equal points I choose.
+- **A header's mark behind `#` is ignored.** With `# NODATA_value -999` above `100 -999 100`, the
+  summit `2 0` is `In view` from `0 0`. A row of numbered column headings is read as ground, too.
+
+### What I tried
+- Long lines, since the first review's model stopped at 30 by 30. I compared 1,800 lines with an
+  exact model of my own, on grids from 1 by 1,500 and 2,000 by 2 to 300 by 300. They had gaps,
+  ground below sea level, grazed slopes and 63-bit elevations. Every verdict, ridge, rounded number
+  and missing point matched, as did the lengths of 120 walks of 2,000 waypoints.
+- Headers that are late, doubled, tabbed or fractional, wrapped rows, two files joined, 16 ways to
+  write a number, and about 20 odd command lines. Names in other scripts, and with joiners,
+  direction marks and terminal escapes. A walk of one step, a loop, and a grid given as the trail.
+- One pipe named twice is refused, and a closed standard output exits with 3. A signal ends a long
+  run at once, with no report. Replacing the grid during a run left the report the same.
+- Size. A grid of 10,812 by 10,812 (584 MB) with 10 summits took 6 s for 200 points and 12 s for a
+  walk, in 2.4 GB. On a 60 by 60 grid, 1,000 summits and 2,000 points made 1,512 groups in 3 s.
