@@ -1,0 +1,62 @@
+// These tests run the real main on text from spreadsheets and web pages, on a simulated machine.
+import server/scenarios { CommandResult, run_command }
+import ./main
+
+fn expect_result(grid: Str, trail: Str, summits: Str, options: Str, expected: CommandResult) {
+  inputs = [("grid.txt", grid), ("trail.txt", trail), ("summits.txt", summits)]
+  scenarios.run(main.main, autostart: false, files: inputs.map(x => (x.0, x.1.bytes)), () => {
+    expect run_command("grid.txt --trail trail.txt --summits summits.txt --tripod 2 {options}")
+      == expected
+  })
+}
+
+fn expect_report(grid: Str, trail: Str, summits: Str, expected: Str) {
+  expect_result(grid, trail, summits, "", CommandResult { stdout: expected })
+}
+
+// The files have to be refused both with and without --walk.
+fn expect_refusal(grid: Str, trail: Str, summits: Str, message: Str) {
+  refusal = CommandResult { exit_code: 2, stderr: "viewpoints: {message}\n" }
+  for options in ["", "--walk 30"] { expect_result(grid, trail, summits, options, refusal) }
+}
+
+fn not_a_comment(word: Str) -> Text {
+  "expected a whole number, or # and a space to begin a comment, but found \"{word}\""
+}
+
+test "a row that begins with a spreadsheet's error is refused" with scenarios {
+  error = each("#N/A", "#REF!", "####")
+  expect_refusal(
+    "100 100 100\n{error} 500 100\n100 100 100\n100 100 100\n",
+    "1 0 Hut\n",
+    "1 2 Horn\n",
+    "grid.txt:2: {not_a_comment(error)}",
+  )
+}
+
+test "a trail point or a summit that begins with a spreadsheet's error is refused" with scenarios {
+  (grid, places) = ("100 50 100\n", "# column row name\n0 0 Hut\n  #REF!\t0\tCol\n")
+  expect_refusal(grid, places, "2 0 Horn\n", "trail.txt:3: {not_a_comment("#REF!")}")
+  expect_refusal(grid, "2 0 Horn\n", places, "summits.txt:3: {not_a_comment("#REF!")}")
+}
+
+test "comments, blank lines and spaces beside a tab move nothing" with scenarios {
+  expect_report(
+    "# Meters\n#\n100 \t 100\t100\n\n  #\tThe ridge\n?\t500 \t100\n100 100 100\n\n",
+    "# column row name\n1 0 Hut #2\n",
+    "1 2 Horn\n",
+    """
+      VIEWPOINTS at a tripod height of 2
+
+      No summit in view
+        Hut #2 (1, 0)
+
+      OBSTRUCTIONS
+
+      From Hut #2 (1, 0)
+        Horn (1, 2): blocked, needs camera height 801 (799 extra)
+          ridge at (1, 1), elevation 500: 799 extra
+
+      """,
+  )
+}
