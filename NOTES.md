@@ -31,6 +31,7 @@
     verdicts and heights stay as they were.
 14. Giving a summit the elevation that the grid already has there changes none of its verdicts or
     heights.
+15. If I get a report, no line was skipped except a comment or a blank line.
 
 ## Other rules
 - An elevation is "along a line" if the ground under the line depends on it. A line that runs along

@@ -59,7 +59,9 @@ The exit code is 0 for any report, 2 for a mistake in the input, and 3 if output
 Each option is given once. A command line that repeats one is refused, even with the same value.
 
 The files are UTF-8, and a line ends with LF, CR LF, CR or any other Unicode line break. Blank
-lines, and lines that begin with `#`, are skipped.
+lines and comments are skipped. A comment is a line that begins with `#` and then a space, a tab or
+the line's end, and it may be indented. Any other line that begins with `#`, such as a spreadsheet's
+`#N/A`, is refused.
 
 ## Reading the report
 Each grid square is two flat triangles, split from top left to bottom right. A sight line runs

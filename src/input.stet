@@ -15,9 +15,17 @@ pub fn uncommented_lines(text: Str) -> List<InputLine> {
   for end in other_line_ends { all_lines = all_lines.flat_map(line => line.split_text(end)) }
 
   var lines = List<InputLine>()
-  for index, line in all_lines {
-    if line.trim().starts_with("#") { continue }
-    lines.push(InputLine { number: index + 1, text: line })
+  for index, line_text in all_lines {
+    line = InputLine { number: index + 1, text: line_text }
+
+    // A comment's # stands alone, since a spreadsheet writes its errors as #N/A, #REF! or ####.
+    first_word = line.text.words().first() else ""
+    if first_word == "#" { continue }
+    if first_word.starts_with("#") {
+      fail line.unexpected(first_word, "a whole number, or # and a space to begin a comment")
+    }
+
+    lines.push(line)
   }
 
   lines
@@ -27,6 +35,10 @@ pub fn InputLine.mistake(self, message: Str) -> Mistake {
   Mistake { line_number: @number, message }
 }
 
+pub fn InputLine.unexpected(self, word: Str, expected: Str) -> Mistake {
+  @mistake("expected {expected}, but found \"{word.first_bytes(40)}\"")
+}
+
 pub fn InputLine.whole_number(self, word: Str) -> Int {
-  word.to_int() else fail @mistake("expected a whole number, but found \"{word.first_bytes(40)}\"")
+  word.to_int() else fail @unexpected(word, "a whole number")
 }

@@ -42,8 +42,7 @@ fn parse_summit(line: InputLine, terrain: Terrain) -> Summit {
   words = line.text.words().list()
   last = words[words.size - 1]
   number = last.strip_prefix("@") else return Summit { place: parse_place(line, words, terrain) }
-  surveyed = number.to_int()
-    else fail line.mistake("expected a whole number after @, but found \"{last.first_bytes(40)}\"")
+  surveyed = number.to_int() else fail line.unexpected(last, "a whole number after @")
   Summit { place: parse_place(line, words[..words.size - 1], terrain), surveyed }
 }
 
