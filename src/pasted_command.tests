@@ -60,3 +60,12 @@ test "comments, blank lines and spaces beside a tab move nothing" with scenarios
       """,
   )
 }
+
+test "a space between thousands is refused, since it would split a cell" with scenarios {
+  expect_refusal(
+    "1 100\t1 100\t1 900\t1 200\n",
+    "1 0 Hut\n",
+    "3 0 Horn\n",
+    "grid.txt:1: a space splits a cell, so remove it, or use only tabs between elevations",
+  )
+}
