@@ -133,6 +133,50 @@ test "a sheet with empty cells is refused, or else every cell is read in its own
   }
 }
 
+table CellFormat | before: Str | thousands: Str | after: Str {
+  plain          | ""          | ""             | ""
+  padded         | "  "        | ""             | " "
+  space          | ""          | " "            | ""
+  padded_spaces  | " "         | "  "           | " "
+  no_break_space | ""          | "\u{a0}"       | ""
+  narrow_space   | ""          | "\u{202f}"     | ""
+  comma          | ""          | ","            | ""
+  point          | ""          | "."            | ""
+}
+
+fn CellFormat.write(self, elevation: Int) -> Text {
+  "{@before}{elevation.with_commas().replace(",", @thousands)}{@after}"
+}
+
+type SheetRow = List<Land?> where 2 <= it.size <= 4
+
+test "in any format, a row with tabs is refused, or else each cell is one elevation" (
+  cells: SheetRow,
+) {
+  for format in CellFormat.all {
+    texts = cells.map(cell => cell.map(elevation => format.write(elevation)) else "?")
+    terrain = parse(texts.join("\t")) catch e {
+      expect e.line_number == 1
+      expect texts.any(text => text != "?" and text.trim().to_int() is none)
+      continue
+    }
+
+    expect terrain.rows.map(row => row.size) == [cells.size]
+    for column, cell in cells { expect terrain.elevation(column, 0) == cell }
+  }
+}
+
+test "a row may have tabs or spaces between its elevations, but not both" {
+  gaps = [" ", "  ", "\t", " \t", "\t "]
+  (a, b, c) = (gaps[each(0..gaps.size)], gaps[each(0..gaps.size)], gaps[each(0..gaps.size)])
+  row = "{each("", " ")}1{a}200{b}?{c}-4{each("", " ", "\t")}"
+  if a.has('\t') == b.has('\t') and b.has('\t') == c.has('\t') {
+    expect parse("0 0 0 0\n{row}\n0\t0\t0\t0").rows[1] == [1, 200, none, -4]
+  } else {
+    expect parse("0 0 0 0\n{row}\n0\t0\t0\t0") fails Mistake { line_number: 2, .. }
+  }
+}
+
 test "anything but a whole number is refused" {
   word = each("1.5", "x", "1,2", "9223372036854775808")
   expect mistake_in("1 {word}") == "1: expected a whole number, but found \"{word}\""
