@@ -6,6 +6,10 @@
   forbid calling it visible or giving a height. For now it's "blocked at any height", or on a walk
   "hidden at any height", and the rest of the report is as usual. The file could be refused instead,
   or the grid's elevation used.
+- **Should a row be refused if it has spaces between its elevations, and a tab only at its end?**
+  `1 900<tab>` could be two elevations and a stray tab, or a spreadsheet's 1900 and an empty cell.
+  The ticket refuses only a row with a tab between two elevations, so rule 16 is taken to leave this
+  one out, and it's read as two. Refusing it would also refuse `100 100 100<tab>`.
 
 ## Rules that must always hold
 1. I'm told that a summit is visible only if my sight line clears all the terrain on the way.
@@ -32,6 +36,8 @@
 14. Giving a summit the elevation that the grid already has there changes none of its verdicts or
     heights.
 15. If I get a report, no line was skipped except a comment or a blank line.
+16. If I get a report, each cell of a row that's separated by tabs was read as one elevation, in its
+    own column.
 
 ## Other rules
 - An elevation is "along a line" if the ground under the line depends on it. A line that runs along

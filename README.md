@@ -43,10 +43,12 @@ That prints:
 The exit code is 0 for any report, 2 for a mistake in the input, and 3 if output was lost.
 
 ## Input
-- **The grid** has a row of whole-number elevations on each line, separated by spaces. `?` marks
-  one that's missing, and so does -9999 or any lower number, such as SRTM's -32768. It may begin
-  with an ESRI ASCII grid header, whose `ncols` and `nrows` have to match. Its `NODATA_value`
+- **The grid** has a row of whole-number elevations on each line, separated by spaces or tabs. `?`
+  marks one that's missing, and so does -9999 or any lower number, such as SRTM's -32768. It may
+  begin with an ESRI ASCII grid header, whose `ncols` and `nrows` have to match. Its `NODATA_value`
   marks one more number as missing.
+  - A row with a tab between two elevations is refused if spaces alone separate two others, as
+    when a spreadsheet writes 1900 as `1 900`. Spaces beside a tab are fine.
 - **The trail and the summits** have `COLUMN ROW` and an optional name on each line. Both numbers
   count from 0 at the grid's top left, even if a header gives map coordinates. A summit's line may
   end with its [surveyed elevation](#giving-a-summit-its-surveyed-elevation), as in `@3012`.
@@ -172,8 +174,11 @@ To look at the grid's own summit there, leave out the `@` word.
   verdict.
 - **A grid needn't end with a line break,** so one that's cut short inside its last number is
   accepted. Without `nrows`, so is one that's cut between rows.
+- **In a row with no tab between its elevations, `1 900` is two of them.** So turn off the space
+  between thousands before you copy a single column, or cells that are separated by spaces.
 - **Tabs in the trail and the summits are just spacing.** So if a spreadsheet's row has an empty
-  coordinate and a name that begins with a number, that number is read as a coordinate.
+  coordinate and a name that begins with a number, that number is read as a coordinate. A space
+  between thousands splits a coordinate there too.
 
 ## What's proved
 Below, a summit is "visible" or "seen", and a height "works", only if that's known. A line with a

@@ -33,6 +33,10 @@ pub fn parse(text: Str) -> Terrain {
     if line.text.is_blank() { continue }
 
     row = parse_row(line, header)
+    if has_split_cell(line.text, row.size) {
+      fail line.mistake("a space splits a cell, so remove it, or use only tabs between elevations")
+    }
+
     columns = header.columns else rows.first()?.size else row.size
     if row.size != columns {
       fail line.mistake(
@@ -84,6 +88,13 @@ fn Header.is_missing(self, number: Int) -> Bool {
 // the elevations after it. The same tabs may only be there for alignment, so neither is assumed.
 fn has_empty_cell(row: Str) -> Bool {
   row.has('\t') and row.trim_end().split('\t').any(cell => cell.is_blank())
+}
+
+// A spreadsheet may write 1900 as "1 900". Only the tabs between its cells can show that, so a row
+// without any is taken as it stands.
+fn has_split_cell(row: Str, elevation_count: Int) -> Bool {
+  cell_count = row.trim().count("\t") + 1
+  1 < cell_count < elevation_count
 }
 
 fn parse_row(line: InputLine, header: Header) -> List<Int?> {

@@ -6,7 +6,7 @@ fn mistake_in(text: Str) -> Text {
 }
 
 test "a plain grid may have comments, blank lines, tabs, CR LF and a byte-order mark" {
-  expect parse("\u{feff}# Hills\r\n 1\t-2  3\r\n\r\n4 ? 6").rows == [[1, -2, 3], [4, none, 6]]
+  expect parse("\u{feff}# Hills\r\n 1\t-2 \t 3\r\n\r\n4 ? 6").rows == [[1, -2, 3], [4, none, 6]]
 }
 
 test "a lone CR ends a row" { expect parse("1 2\r3 4\r").rows == [[1, 2], [3, 4]] }
