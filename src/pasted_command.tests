@@ -69,3 +69,8 @@ test "a space between thousands is refused, since it would split a cell" with sc
     "grid.txt:1: a space splits a cell, so remove it, or use only tabs between elevations",
   )
 }
+
+test "a profile's empty cell is refused, since the ground would close over it" with scenarios {
+  message = "a blank line leaves an empty cell, so remove it, or write ? for a missing elevation"
+  expect_refusal("100\n\n100\n100\n", "0 0 Hut\n", "0 2 Horn\n", "grid.txt:2: {message}")
+}
