@@ -102,8 +102,7 @@ test "tabs may pad a header or a comment, and follow the last elevation of a row
   expect parse("\t# Hills\nncols\t\t2\t\n1\t2\t\t\n\n3\t4\t\n\t\t\n").rows == [[1, 2], [3, 4]]
 }
 
-// A sheet of one column has no tabs, and its empty cell is a blank line.
-type SheetWidth = Int where 2 <= it <= 4
+type SheetWidth = Int where 1 <= it <= 4
 type SheetHeight = Int where 1 <= it <= 4
 
 test "a sheet with empty cells is refused, or else every cell is read in its own place" (
@@ -131,6 +130,37 @@ test "a sheet with empty cells is refused, or else every cell is read in its own
       }
     }
   }
+}
+
+// Returns every file that has at most `most` of these lines, in any order.
+fn all_files(lines: [Text], most: Int) -> List<List<Text>> {
+  if most == 0 { return [[]] }
+  shorter = all_files(lines, most - 1)
+  [[]] + lines.flat_map(first => shorter.map(rest => [first] + rest))
+}
+
+test "a blank line is refused just where it could be an empty cell that moves an elevation" {
+  (row, blank) = (each("7", "?", "7\t", "7 8"), each("", " ", "\u{a0}"))
+  for lines in all_files([row, blank, "# Note"], 5) {
+    last_row = lines.find_last_where(line => line == row) else continue
+    (body, count) = (lines.join("\n"), lines.count(line => line == row))
+    expect parse("nrows {count}\n{body}").rows.size == count
+
+    for header in ["", "cellsize 30\n"] {
+      if row != "7 8" and lines[..last_row].find(blank) is some(index) {
+        number = header.count("\n") + index + 1
+        expect mistake_in(header + body).starts_with("{number}: a blank line")
+      } else {
+        expect parse(header + body).rows.size == count
+      }
+    }
+  }
+}
+
+test "a blank line before or inside a profile's header needs nrows too" {
+  expect mistake_in("\nncols 1\n5").starts_with("1: a blank line")
+  expect mistake_in("ncols 1\n\ncellsize 30\n5").starts_with("2: a blank line")
+  expect parse("\nncols 1\n\nnrows 1\n\n5").rows == [[5]]
 }
 
 table CellFormat | before: Str | thousands: Str | after: Str {
