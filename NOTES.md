@@ -35,7 +35,8 @@
     verdicts and heights stay as they were.
 14. Giving a summit the elevation that the grid already has there changes none of its verdicts or
     heights.
-15. If I get a report, no line was skipped except a comment or a blank line.
+15. If I get a report, no line was skipped except a comment or a blank line, and no blank line that
+    could be an empty cell moved an elevation.
 16. If I get a report, each cell of a row that's separated by tabs was read as one elevation, in its
     own column.
 

@@ -49,6 +49,8 @@ The exit code is 0 for any report, 2 for a mistake in the input, and 3 if output
   marks one more number as missing.
   - A row with a tab between two elevations is refused if spaces alone separate two others, as
     when a spreadsheet writes 1900 as `1 900`. Spaces beside a tab are fine.
+  - In a grid of one column with no `nrows`, a blank line anywhere before the last elevation is
+    refused, since it could be an empty cell.
 - **The trail and the summits** have `COLUMN ROW` and an optional name on each line. Both numbers
   count from 0 at the grid's top left, even if a header gives map coordinates. A summit's line may
   end with its [surveyed elevation](#giving-a-summit-its-surveyed-elevation), as in `@3012`.
@@ -60,10 +62,10 @@ The exit code is 0 for any report, 2 for a mistake in the input, and 3 if output
 
 Each option is given once. A command line that repeats one is refused, even with the same value.
 
-The files are UTF-8, and a line ends with LF, CR LF, CR or any other Unicode line break. Blank
-lines and comments are skipped. A comment is a line that begins with `#` and then a space, a tab or
-the line's end, and it may be indented. Any other line that begins with `#`, such as a spreadsheet's
-`#N/A`, is refused.
+The files are UTF-8, and a line ends with LF, CR LF, CR or any other Unicode line break. Comments
+are skipped, and so are blank lines, except as above. A comment is a line that begins with `#` and
+then a space, a tab or the line's end, and it may be indented. Any other line that begins with `#`,
+such as a spreadsheet's `#N/A`, is refused.
 
 ## Reading the report
 Each grid square is two flat triangles, split from top left to bottom right. A sight line runs

@@ -21,16 +21,14 @@ pub spec fn has_no_void_as_ground(terrain: Terrain) -> Bool {
 pub fn parse(text: Str) -> Terrain {
   claim if succeeds { has_no_void_as_ground(result) }
 
-  var header = Header {}, rows = List<List<Int?>>()
+  var header = Header {}, rows = List<List<Int?>>(), first_blank: InputLine? = none
   for line in input.uncommented_lines(text.trim_end()) {
     if rows.is_empty() and header.accept(line) { continue }
-    if has_empty_cell(line.text) {
-      fail line.mistake(
-        "a tab leaves an empty cell, so remove it, or write ? for a missing elevation"
-      )
+    if has_empty_cell(line.text) { fail empty_cell(line, "a tab") }
+    if line.text.is_blank() {
+      if first_blank is none { first_blank = line }
+      continue
     }
-
-    if line.text.is_blank() { continue }
 
     row = parse_row(line, header)
     if has_split_cell(line.text, row.size) {
@@ -42,6 +40,11 @@ pub fn parse(text: Str) -> Terrain {
       fail line.mistake(
         "expected {columns.with_noun("elevation", "elevations")}, but found {row.size}"
       )
+    }
+
+    // In one column, an empty cell is a blank line, and only nrows can show that it's just spacing.
+    if columns == 1 and header.rows is none and first_blank is some(blank) {
+      fail empty_cell(blank, "a blank line")
     }
 
     rows.push(row)
@@ -88,6 +91,10 @@ fn Header.is_missing(self, number: Int) -> Bool {
 // the elevations after it. The same tabs may only be there for alignment, so neither is assumed.
 fn has_empty_cell(row: Str) -> Bool {
   row.has('\t') and row.trim_end().split('\t').any(cell => cell.is_blank())
+}
+
+fn empty_cell(line: InputLine, cause: Str) -> Mistake {
+  line.mistake("{cause} leaves an empty cell, so remove it, or write ? for a missing elevation")
 }
 
 // A spreadsheet may write 1900 as "1 900". Only the tabs between its cells can show that, so a row
