@@ -74,3 +74,52 @@ test "a profile's empty cell is refused, since the ground would close over it" w
   message = "a blank line leaves an empty cell, so remove it, or write ? for a missing elevation"
   expect_refusal("100\n\n100\n100\n", "0 0 Hut\n", "0 2 Horn\n", "grid.txt:2: {message}")
 }
+
+test "a surveyed elevation may follow any kind of space, which a name keeps" with scenarios {
+  expect_report(
+    "100 100 110 100 115\n",
+    "0 0 Hut\n",
+    "4 0 Great\u{a0}Horn\u{a0}@125\n4 0 Grazed \u{202f}\u{2003}@118\n4 0\u{3000}@119\n",
+    """
+      VIEWPOINTS at a tripod height of 2
+
+      In view: Great\u{a0}Horn (4, 0) at 125 + (4, 0) at 119
+        Hut (0, 0)
+
+      OBSTRUCTIONS
+
+      From Hut (0, 0)
+        Grazed (4, 0) at 118: blocked, needs camera height 3 (1 extra)
+          ridge at (2, 0), elevation 110: 1 extra
+
+      """,
+  )
+}
+
+test "a walk looks at a surveyed elevation that follows a no-break space" with scenarios {
+  walk = """
+    WALK of length 0 at a tripod height of 2
+
+    Horn (4, 0) at 125
+      0, Hut (0, 0): in view
+
+    Best: 0, Hut (0, 0): Horn (4, 0) at 125
+
+    """
+  expect_result(
+    "100 100 110 100 115\n",
+    "0 0 Hut\n",
+    "4 0 Horn{each(" ", "\u{a0}")}@125\n",
+    "--walk 30",
+    CommandResult { stdout: walk },
+  )
+}
+
+test "a no-break space inside a surveyed elevation is refused" with scenarios {
+  expect_refusal(
+    "100 100 110 100 115\n",
+    "0 0 Hut\n",
+    "2 0 Knoll\n4 0 Horn\u{a0}@1\u{a0}250\n",
+    "summits.txt:2: expected a whole number after @, but found \"@1\u{a0}250\"",
+  )
+}
