@@ -66,6 +66,52 @@ test "a last word that begins with @ has to be a whole number" {
     == "3: expected a whole number after @, but found \"{word}\""
 }
 
+// These are the tab and Unicode's category Zs. Its other white space ends a line.
+fn is_space_code(code: Int) -> Bool {
+  code is 0x09 | 0x20 | 0xa0 | 0x1680 | 0x2000..=0x200a | 0x202f | 0x205f | 0x3000
+}
+
+fn all_spaces() -> List<Char> {
+  var spaces = List<Char>()
+  for code in 0..=0x3000 {
+    if is_space_code(code) and Char.of(u32(code)) is some(space) { spaces.push(space) }
+  }
+
+  spaces
+}
+
+// Each _ stands for a run of spaces.
+test "the kind of space before any @ never changes a summit, or the mistake in it" {
+  line =
+    each("2 1_@7", "2 1 Horn_@7", "2 1 A_@b_@7", "2 1_@5 m", "2 1_@7.5", "2 1 A_@", "2_@7", "_@7")
+  expected = summit_on(line.replace("_", " "))
+  spaces = all_spaces()
+  for a in spaces {
+    expect summit_on(line.replace("_", "{a}")) == expected
+    for b in spaces { expect summit_on(line.replace("_", "{a}{b}{a}")) == expected }
+  }
+}
+
+test "a name keeps any other Unicode space, and a number can't have one" {
+  for space in all_spaces().filter(each_space => Int(each_space) > 0x7f) {
+    expect summit_on("2 1 A{space}B{space}@7") == "A{space}B (2, 1) at 7"
+    expect summit_on("2 1 {space}A@{space}7{space}") == "{space}A@{space}7{space} (2, 1)"
+    expect read("0 0 Camp{space}@7")[0].name == "Camp{space}@7"
+    for word in ["@1{space}250", "@{space}7", "@7{space}"] {
+      expect summit_on("2 1 {word}") == "1: expected a whole number after @, but found \"{word}\""
+    }
+  }
+}
+
+test "nothing but a space sets off an @ from a name" {
+  for code in 0x21..=0xffff {
+    if is_space_code(code) or code is 0x85 | 0x2028 | 0x2029 { continue }
+    character = Char.of(u32(code)) else continue
+    summit = parse_summits("2 1 A{character}@7", grid)[0]
+    expect summit.place.name == "A{character}@7" and summit.surveyed is none
+  }
+}
+
 test "an elevation doesn't stand in for a column or a row" {
   expect summit_on(each("@5", "1 @5")) == "1: expected a column, a row and an optional name"
   expect summit_on("3 0 @5") == "1: column 3, row 0 is off the grid, where both count from 0"
