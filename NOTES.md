@@ -39,6 +39,7 @@
     could be an empty cell moved an elevation.
 16. If I get a report, each cell of a row that's separated by tabs was read as one elevation, in its
     own column.
+17. The kind of space before a summit's `@` never changes the report.
 
 ## Other rules
 - An elevation is "along a line" if the ground under the line depends on it. A line that runs along
@@ -54,6 +55,8 @@
   it's unknown, as every summit is.
 - A surveyed elevation is never a mark for a missing one, even if it's -9999 or the header's mark.
   It's printed as a plain number, so `@+050` is shown as `at 50`.
+- The spaces before an `@` are those that Unicode calls white space. A character with no width, such
+  as U+200B, isn't one, so it makes the `@` part of the name.
 - A grid whose header gives two different values for `ncols`, `nrows` or `NODATA_value` is refused.
 - Tabs may separate a grid's elevations, but a grid is refused if they leave an empty cell before an
   elevation, as a leading tab, two tabs together or a line of only tabs does.

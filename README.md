@@ -145,7 +145,9 @@ call these two `Great Horn (7, 1) at 3012` and `(7, 5) at 2870`. Each line stand
 place can be listed twice, with different elevations.
 
 A last word that begins with `@` and isn't such a number is refused. Any earlier word with an `@` is
-part of the name, as is any in the trail.
+part of the name, as is any in the trail. In a summit's line, any run of Unicode spaces directly
+before an `@`, such as a web page's no-break space, counts as a plain space. Elsewhere a name keeps
+them, and a number that has one is refused.
 
 The ground stays as the grid gives it. So a tip hides no other summit, and doesn't fill in a missing
 grid point. An elevation that's below the grid's puts the summit underground, where no camera sees

@@ -1,6 +1,7 @@
 // Reads a list of trail points or summits: COLUMN ROW, and then an optional name, on each line.
 // A summit's line may end with its surveyed elevation, as in @3012.
 import printf
+import unicode
 import ./crossings { Line }
 import ./input { InputLine, Mistake }
 import ./terrain { Point, Terrain }
@@ -39,11 +40,23 @@ fn place_lines(text: Str) -> List<InputLine> {
 }
 
 fn parse_summit(line: InputLine, terrain: Terrain) -> Summit {
-  words = line.text.words().list()
+  text = with_plain_spaces_before_at(line.text)
+  words = text.words().list()
   last = words[words.size - 1]
   number = last.strip_prefix("@") else return Summit { place: parse_place(line, words, terrain) }
   surveyed = number.to_int() else fail line.unexpected(last, "a whole number after @")
   Summit { place: parse_place(line, words[..words.size - 1], terrain), surveyed }
+}
+
+// Text from a web page may have a no-break space before an @, which looks the same as a plain one.
+fn with_plain_spaces_before_at(text: Str) -> Text {
+  var pieces = text.split('@').map(piece => copy piece)
+  for edit piece in pieces[..pieces.size - 1] {
+    (before, spaces) = unicode.split_suffix_where(piece, character => character.is_space())
+    if not spaces.is_empty() { piece = "{before} " }
+  }
+
+  pieces.join("@")
 }
 
 fn parse_place(line: InputLine, words: [Str], terrain: Terrain) -> Place {
