@@ -123,3 +123,24 @@ test "a no-break space inside a surveyed elevation is refused" with scenarios {
     "summits.txt:2: expected a whole number after @, but found \"@1\u{a0}250\"",
   )
 }
+
+test "the header's mark may end with a decimal point and zeros" with scenarios {
+  expect_report(
+    "NODATA_value -999.00\n100 -999 100 50 100\n",
+    "2 0 Hut\n",
+    "0 0 Horn\n4 0 Dome\n",
+    """
+      VIEWPOINTS at a tripod height of 2
+
+      In view: Dome (4, 0)
+        Hut (2, 0), unknown for Horn (0, 0)
+
+      OBSTRUCTIONS
+
+      From Hut (2, 0)
+        Horn (0, 0): unknown
+          elevation missing at (1, 0)
+
+      """,
+  )
+}
