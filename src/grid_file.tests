@@ -51,6 +51,33 @@ test "where a mark is named, it and the voids are missing, and every other numbe
   expect parse("NODATA_value {mark}\n{row}").rows == [expected]
 }
 
+type ZeroCount = Int where 1 <= it <= 30
+
+test "a mark means the same whole number with any zeros after a decimal point" (
+  drawn: Int,
+  zeros: ZeroCount,
+) {
+  // The last two would be one number if they were read as floats.
+  for mark in [drawn, -9999, 0, 100, Int.max_value(), Int.max_value() - 1] {
+    (plain, row) = ("NODATA_value {mark}\n", "{mark} 0 1 10 100 1000 {Int.max_value()}")
+    decimal = "NODATA_value {mark}.{"0".repeat(zeros)}\n"
+    expect parse(decimal + row) == parse(plain + row)
+    expect parse(plain + decimal + row) == parse(plain + row)
+  }
+}
+
+test "no other decimal is a mark" {
+  word = each("-9999.5", "-9999.05", "-9999.50", "-9999.", ".0", "-.0", "1.0.0", "1.0e3", "1,0")
+  expect mistake_in("NODATA_value {word}\n1") == "1: expected a whole number, but found \"{word}\""
+}
+
+test "only the header's mark may have a decimal point" {
+  expect mistake_in(each("ncols 1.0\n1", "nrows 1.0\n1", "1.0"))
+    == "1: expected a whole number, but found \"1.0\""
+  expect mistake_in("NODATA_value -9999.0\n1 -9999.0")
+    == "2: expected a whole number, but found \"-9999.0\""
+}
+
 test "a header can't name two marks, since one would be read as an elevation" {
   expect mistake_in("nodata_value -32768\nNODATA_value -1\n0 -32768 0")
     == "2: the mark for a missing elevation is already -32768"
