@@ -46,7 +46,8 @@ The exit code is 0 for any report, 2 for a mistake in the input, and 3 if output
 - **The grid** has a row of whole-number elevations on each line, separated by spaces or tabs. `?`
   marks one that's missing, and so does -9999 or any lower number, such as SRTM's -32768. It may
   begin with an ESRI ASCII grid header, whose `ncols` and `nrows` have to match. Its `NODATA_value`
-  marks one more number as missing.
+  marks one more number as missing. That value alone may end with a decimal point and one or more
+  zeros, as in `-9999.0`.
   - A row with a tab between two elevations is refused if spaces alone separate two others, as
     when a spreadsheet writes 1900 as `1 900`. Spaces beside a tab are fine.
   - In a grid of one column with no `nrows`, a blank line anywhere before the last elevation is

@@ -62,9 +62,12 @@ pub fn parse(text: Str) -> Terrain {
 fn Header.accept(edit self, line: InputLine) -> Bool {
   [key, value] = line.text.words().list() else return false
   match key.lower_ascii() {
-    "ncols" => set_once(edit @columns, "the number of columns", line, value)
-    "nrows" => set_once(edit @rows, "the number of rows", line, value)
-    "nodata_value" => set_once(edit @missing_mark, "the mark for a missing elevation", line, value)
+    "ncols" => set_once(edit @columns, "the number of columns", line, line.whole_number(value))
+    "nrows" => set_once(edit @rows, "the number of rows", line, line.whole_number(value))
+    "nodata_value" => {
+      mark = parse_mark(value) else fail line.unexpected(value, "a whole number")
+      set_once(edit @missing_mark, "the mark for a missing elevation", line, mark)
+    }
     // Moving or stretching the grid doesn't change what can be seen.
     "xllcorner" | "xllcenter" | "yllcorner" | "yllcenter" | "cellsize" | "dx" | "dy" => {}
     else => return false
@@ -73,9 +76,15 @@ fn Header.accept(edit self, line: InputLine) -> Bool {
   true
 }
 
+// Some programs write the mark as -9999.0, even over rows of whole numbers.
+fn parse_mark(word: Str) -> Int? {
+  (whole, some(decimals)) = word.cut('.') else return word.to_int()
+  if decimals.is_empty() or decimals.bytes.any(digit => digit != '0') { return none }
+  whole.to_int()
+}
+
 // A header may repeat a value, but not change it.
-fn set_once(edit field: Int?, description: Str, line: InputLine, value: Str) {
-  number = line.whole_number(value)
+fn set_once(edit field: Int?, description: Str, line: InputLine, number: Int) {
   if field is some(earlier) and earlier != number {
     fail line.mistake("{description} is already {earlier}")
   }
