@@ -1,11 +1,6 @@
 # Notes
 
 ## Open questions about the spec
-- **What should happen if a surveyed elevation is below the grid's?** The ticket doesn't say. The
-  ground stays as it is, so every sight line to that summit ends underground, and rules 1 and 4
-  forbid calling it visible or giving a height. For now it's "blocked at any height", or on a walk
-  "hidden at any height", and the rest of the report is as usual. The file could be refused instead,
-  or the grid's elevation used.
 - **Should a row be refused if it has spaces between its elevations, and a tab only at its end?**
   `1 900<tab>` could be two elevations and a stray tab, or a spreadsheet's 1900 and an empty cell.
   The ticket refuses only a row with a tab between two elevations, so rule 16 is taken to leave this
@@ -67,4 +62,3 @@
 - A walk's distance that's exactly halfway between two whole numbers is printed as the greater.
 - A waypoint that's skipped gives no name to its step, even if the one before it has none. A step
   that only passes over a waypoint's place has no name either.
-- A summit that's listed twice counts twice toward the best run.

@@ -162,6 +162,8 @@ To look at the grid's own summit there, leave out the `@` word.
 ## Limits
 - **Any other mark for a missing elevation,** such as -999 or 32767, is read as ground unless the
   header names it, and can give a view that isn't there.
+- **A header line in a comment is ignored,** so `# NODATA_value -999` marks nothing. A row of
+  numbered headings is read as ground.
 - **Ground can't lie below -9998.** A grid that really goes so low has to be raised by a constant,
   which changes no verdict. Raise only the real elevations, including any surveyed ones, and leave
   the marks as they are.
@@ -175,10 +177,16 @@ To look at the grid's own summit there, leave out the `@` word.
   missed, and a summit may drop out of sight between two steps of a stretch that's in view.
 - **A walk's distances are added up to 64 binary places.** An exact half is always rounded up, but
   one that's above a half by less than 2^-64 for each leg so far may be rounded down.
+- **A walk's distances assume square cells,** whatever the header says.
+- **"Best" counts a summit that you're standing on,** and counts one twice if it's listed twice.
+- **A flat top's near edge can hide a summit that's placed behind it.**
 - **Every square is split from top left to bottom right.** The other diagonal could give another
   verdict.
 - **A grid needn't end with a line break,** so one that's cut short inside its last number is
   accepted. Without `nrows`, so is one that's cut between rows.
+- **A trail or summits file that's cut short may be accepted,** with fewer points, or with another
+  coordinate or elevation on its last line.
+- **A row whose first cell is a lone `#` is a comment,** even if it came from a spreadsheet.
 - **In a row with no tab between its elevations, `1 900` is two of them.** So turn off the space
   between thousands before you copy a single column, or cells that are separated by spaces.
 - **Tabs in the trail and the summits are just spacing.** So if a spreadsheet's row has an empty
@@ -247,12 +255,15 @@ src/sight.stet):
   spacing and heights on the command line.
 
 **Where the proofs stop.** Apart from the rule about the grid, they begin once the files have been
-read. So a row that's skipped, a mark that's read as ground, or an `@` word that's read as part of a
-name can still give a wrong verdict. REVIEWS.md has examples. The proofs don't cover how the results
-are written into either report, including the groups and the rounding of ridges. They're about runs
-that finish, and don't show that a valid input is accepted.
+read. So a file that's misread, in one of the ways under [Limits](#limits) or by a slip that the
+tests miss, can still give a wrong verdict. The proofs don't cover how the results are written into
+either report, including the groups and the rounding of ridges. They're about runs that finish, and
+don't show that a valid input is accepted.
 
 **Only tested:**
+- That no line is skipped except a comment or a blank one (src/input.tests), that each cell between
+  tabs is one elevation in its own column, and that an empty cell moves none (src/grid_file.tests).
+  Also that the kind of space before a summit's `@` changes nothing (src/places.tests).
 - The rest of reading the files, including a summit's `@` word, and the command line, including that
   a repeated option is refused.
 - Where one ridge ends and the next begins, that none is left out, their order, and which spot each
