@@ -1,6 +1,6 @@
 #!/bin/sh
 # Surveys 1,000 trail points, and then two walks, for 10 summits on a grid the size of a one-degree
-# elevation tile. Then it does both again, with surveyed elevations.
+# elevation tile. Then it does both again, with surveyed elevations, and walks a pasted copy.
 set -eu
 
 # A plain at 0, with a wall of 600 halfway across, and a range of 1,000 along the far side. Every
@@ -49,3 +49,8 @@ printf '0 0 North\n0 3600 South\n' > trail
 test "$(grep -cxF "  $whole: in view" out)" = 9
 test "$(grep -cxF "  $whole: hidden at any height" out)" = 1
 grep -q "^Best: $whole: (3600, 0) at 1100 + .* + (3600, 3200) at 1100\$" out
+
+# The same grid from a spreadsheet, with a no-break space before each @, gives the same walk.
+tr ' ' '\t' < grid | cut -f 2- > sheet
+sed "s/ @/$(printf '\302\240')@/" summits > pasted
+"$PROGRAM" sheet --trail trail --summits pasted --tripod 101 --walk 1000000 | cmp - out
