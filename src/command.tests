@@ -1,0 +1,28 @@
+// The one way to test the whole command: put three files on a simulated machine, and run the real
+// main there. A test says all of its options, and compares the result with `success` or `refusal`.
+import server/scenarios { CommandResult, run_command }
+import ./main
+
+// What grid.txt, trail.txt and summits.txt hold.
+pub data Files { grid: Text, trail: Text, summits: Text }
+
+pub const file_arguments = "grid.txt --trail trail.txt --summits summits.txt"
+
+// Runs the command on a new machine, with `file_arguments` and then these options.
+pub fn Files.run(self, options: Str) -> CommandResult {
+  var outcome: CommandResult? = none
+  @on_machine(() => { outcome = run_command("{file_arguments} {options}") })
+  outcome else panic("the command didn't run")
+}
+
+// This is for a test that needs more than `run`, such as other file arguments or a closed pipe.
+pub fn Files.on_machine(self, actions: fn()) {
+  files = [("grid.txt", @grid.bytes), ("trail.txt", @trail.bytes), ("summits.txt", @summits.bytes)]
+  scenarios.run(main.main, autostart: false, files: files, actions)
+}
+
+pub fn success(report: Str) -> CommandResult { CommandResult { stdout: report } }
+
+pub fn refusal(message: Str) -> CommandResult {
+  CommandResult { exit_code: 2, stderr: "viewpoints: {message}\n" }
+}
