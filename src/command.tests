@@ -1,5 +1,11 @@
 // The one way to test the whole command: put three files on a simulated machine, and run the real
 // main there. A test says all of its options, and compares the result with `success` or `refusal`.
+//
+// A new test belongs with the others on its subject:
+// - main.tests has the command line, the exit codes and the example.
+// - files_command.tests has how the three files are read, and which are refused.
+// - viewpoints_command.tests has the report without --walk, and walk_command.tests the one with it.
+// - read_back.tests and walk_model.tests compare those reports with slow models, on random files.
 import server/scenarios { CommandResult, run_command }
 import ./main
 

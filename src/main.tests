@@ -1,4 +1,4 @@
-// These tests run the real main on a simulated machine.
+// Tests the command line, the exit codes and the example. command.tests says where others belong.
 import server/scenarios { run_command, start_command, write_file }
 import ./command { Files, file_arguments, refusal, success }
 
@@ -53,71 +53,6 @@ test "output that's lost is an error" with scenarios {
   })
 }
 
-test "the most extreme numbers are printed exactly" with scenarios {
-  (low, high) = (-9998, Int.max_value())
-  files = Files { grid: "{low} {high} {high}\n{high} {high} {low}", trail: "0 0", summits: "2 1" }
-
-  // The ridge is halfway, and 2^63 + 9997 above both ends, so the line grazes it from twice that.
-  expect files.run("--tripod {high}").stdout.lines().last_items(2) == [
-    "  (2, 1): blocked, needs camera height 18446744073709571611 (9223372036854795804 extra)",
-    "    ridge at (1, 0.5), elevation {high}: 9223372036854795804 extra",
-  ]
-}
-
-test "a void is missing under a header that names another mark" with scenarios {
-  files = Files {
-    grid: "NODATA_value -9999\n100 -32768 100\n",
-    trail: "0 0 Hut\n",
-    summits: "2 0 Horn\n",
-  }
-
-  expect files.run("--tripod 2") == success("""
-    VIEWPOINTS at a tripod height of 2
-
-    No summit in view
-      Hut (0, 0), unknown for Horn (2, 0)
-
-    OBSTRUCTIONS
-
-    From Hut (0, 0)
-      Horn (2, 0): unknown
-        elevation missing at (1, 0)
-
-    """)
-}
-
-test "-9999 and the header's mark are both missing, and -9998 is ground" with scenarios {
-  joined = "NODATA_value -999\n100 -9998 100 -9999 100\n100 100 100 100 100\n100 100 -999 100 100\n"
-  files = Files {
-    grid: joined,
-    trail: "2 0 Col\n2 1 Hut\n",
-    summits: "0 0 Horn\n4 0 Dome\n2 2 Knob\n",
-  }
-
-  expect files.run("--tripod 2") == success("""
-    VIEWPOINTS at a tripod height of 2
-
-    In view: Horn (0, 0)
-      Col (2, 0), unknown for Dome (4, 0) and Knob (2, 2)
-      Hut (2, 1), unknown for Dome (4, 0) and Knob (2, 2)
-
-    OBSTRUCTIONS
-
-    From Col (2, 0)
-      Dome (4, 0): unknown
-        elevation missing at (3, 0)
-      Knob (2, 2): unknown
-        elevation missing at (2, 2)
-
-    From Hut (2, 1)
-      Dome (4, 0): unknown
-        elevation missing at (3, 0)
-      Knob (2, 2): unknown
-        elevation missing at (2, 2)
-
-    """)
-}
-
 test "an option that's given twice is refused, in any form and with any value" with scenarios {
   (option, value, other) = each(
     ("--trail", "trail.txt", "south.txt"),
@@ -141,79 +76,26 @@ test "a second grid is refused" with scenarios {
     == refusal("too many arguments for GRID: expected 1 (see --help)")
 }
 
-test "a long line names the point that's missing, and not its neighbor" with scenarios {
-  files = Files {
-    grid: "{"100 ".repeat(202)}\n100 ? {"100 ".repeat(199)}900\n",
-    trail: "0 0 Hut\n",
-    summits: "201 1 Horn\n",
-  }
-
-  expect files.run("--tripod 2") == success("""
-    VIEWPOINTS at a tripod height of 2
-
-    No summit in view
-      Hut (0, 0), unknown for Horn (201, 1)
-
-    OBSTRUCTIONS
-
-    From Hut (0, 0)
-      Horn (201, 1): unknown
-        elevation missing at (1, 1)
-
-    """)
+test "a bad spacing is refused" with scenarios {
+  expect example.run("--tripod 2 --walk {each(0, -30, 1_000_001)}")
+    == refusal("--walk: has to be from 1 to 1000000 (see --help)")
+  expect example.run("--tripod 2 --walk {each("1.5", "far")}")
+    == refusal("--walk has to be an integer (see --help)")
 }
 
-test "of two missing points at a crossing, the one nearer the top left is named" with scenarios {
-  files = Files {
-    grid: "10 ? 10 10\n10 ? 10 10\n10 10 10 10\n",
-    trail: "0 0 Hut\n0 1 Cave\n0 2 Lake\n",
-    summits: "3 1 Horn\n",
-  }
-
-  expect files.run("--tripod 2") == success("""
-    VIEWPOINTS at a tripod height of 2
-
-    No summit in view
-      Hut (0, 0), unknown for Horn (3, 1)
-      Cave (0, 1), unknown for Horn (3, 1)
-      Lake (0, 2), unknown for Horn (3, 1)
-
-    OBSTRUCTIONS
-
-    From Hut (0, 0)
-      Horn (3, 1): unknown
-        elevation missing at (1, 0)
-
-    From Cave (0, 1)
-      Horn (3, 1): unknown
-        elevation missing at (1, 1)
-
-    From Lake (0, 2)
-      Horn (3, 1): unknown
-        elevation missing at (1, 1)
-
-    """)
+test "a bad reach is refused" with scenarios {
+  expect example.run("--tripod 2 --walk 30 --reach 1")
+    == refusal("--reach can't be less than the tripod height (see --help)")
+  expect example.run("--tripod 2 --walk 30 --reach -1")
+    == refusal("--reach: can't be negative (see --help)")
+  expect example.run("--tripod 2 --walk 30 --reach 9.5")
+    == refusal("--reach has to be an integer (see --help)")
+  expect example.run("--tripod 2 --reach {each(2, 9)}")
+    == refusal("--reach needs --walk (see --help)")
 }
 
-test "a gap is named by its grid point, while a ridge stays between grid points" with scenarios {
-  files = Files {
-    grid: "10 40 10 10 10\n10 40 10 ? 30\n",
-    trail: "0 0 Hut\n",
-    summits: "4 1 Horn\n",
-  }
-
-  expect files.run("--tripod 2") == success("""
-    VIEWPOINTS at a tripod height of 2
-
-    No summit in view
-      Hut (0, 0)
-
-    OBSTRUCTIONS
-
-    From Hut (0, 0)
-      Horn (4, 1): blocked, height unknown (at least 32 extra)
-        ridge at (1, 0.25), elevation 40: 32 extra
-        elevation missing at (3, 1)
-
-    """)
+test "a second --walk or --reach is refused, with any value" with scenarios {
+  option = each("--walk", "--reach")
+  expect example.run("--tripod 2 --walk 9 --reach 9 {option}{each(" ", "=")}{each(9, 30)}")
+    == refusal("{option} was given twice (see --help)")
 }

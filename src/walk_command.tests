@@ -1,6 +1,6 @@
-// These tests run the real main with --walk, on a simulated machine.
+// Tests what the command reports with --walk.
 import server/scenarios
-import ./command { Files, refusal, success }
+import ./command { Files, success }
 
 const valley = Files {
   grid: "20 14 3 2 3 6 25 20 20 40\n",
@@ -148,26 +148,36 @@ test "a height beyond 64 bits is out of any reach, and is printed exactly" with 
     """)
 }
 
-test "a bad spacing is refused" with scenarios {
-  expect valley.run("--tripod 2 --walk {each(0, -30, 1_000_001)}")
-    == refusal("--walk: has to be from 1 to 1000000 (see --help)")
-  expect valley.run("--tripod 2 --walk {each("1.5", "far")}")
-    == refusal("--walk has to be an integer (see --help)")
+test "a walk's stretches and best run follow from the lines to the tip" with scenarios {
+  files = Files {
+    grid: "100 100 100 100 100 110 100 118\n",
+    trail: "0 0 Hut\n4 0 Foot\n",
+    summits: "7 0 Horn @120\n",
+  }
+
+  expect files.run("--tripod 2 --walk 30 --reach 6") == success("""
+    WALK of length 120 at a tripod height of 2, reaching 6
+
+    Horn (7, 0) at 120
+      0-90, Hut (0, 0) to (3, 0): in view
+      120, Foot (4, 0): in reach with camera height 6
+
+    Best: 0-90, Hut (0, 0) to (3, 0): Horn (7, 0) at 120
+
+    """)
 }
 
-test "a bad reach is refused" with scenarios {
-  expect valley.run("--tripod 2 --walk 30 --reach 1")
-    == refusal("--reach can't be less than the tripod height (see --help)")
-  expect valley.run("--tripod 2 --walk 30 --reach -1")
-    == refusal("--reach: can't be negative (see --help)")
-  expect valley.run("--tripod 2 --walk 30 --reach 9.5")
-    == refusal("--reach has to be an integer (see --help)")
-  expect valley.run("--tripod 2 --reach {each(2, 9)}")
-    == refusal("--reach needs --walk (see --help)")
-}
+test "a summit that's surveyed below the grid is hidden even from its own grid point"
+    with scenarios {
+  files = Files { grid: "? 100 90 115\n", trail: "0 0 Hut\n3 0 Top\n", summits: "3 0 Low @114\n" }
+  expect files.run("--tripod 2 --walk 30 --reach 1000") == success("""
+    WALK of length 90 at a tripod height of 2, reaching 1000
 
-test "a second --walk or --reach is refused, with any value" with scenarios {
-  option = each("--walk", "--reach")
-  expect valley.run("--tripod 2 --walk 9 --reach 9 {option}{each(" ", "=")}{each(9, 30)}")
-    == refusal("{option} was given twice (see --help)")
+    Low (3, 0) at 114
+      0, Hut (0, 0): unknown
+      30-90, (1, 0) to Top (3, 0): hidden at any height
+
+    Best: no summit in view
+
+    """)
 }

@@ -1,6 +1,6 @@
-// These tests run the real main on summits with surveyed elevations, on a simulated machine.
+// Tests what the command reports without --walk.
 import server/scenarios
-import ./command { Files, refusal, success }
+import ./command { Files, success }
 
 test "a surveyed tip is in view where the grid's summit is blocked" with scenarios {
   files = Files { grid: "100 100 110 100 115\n", trail: "0 0 Hut\n", summits: "4 0 Horn @125\n" }
@@ -77,42 +77,6 @@ test "a tip doesn't hide the summit behind it" with scenarios {
     """)
 }
 
-test "a walk's stretches and best run follow from the lines to the tip" with scenarios {
-  files = Files {
-    grid: "100 100 100 100 100 110 100 118\n",
-    trail: "0 0 Hut\n4 0 Foot\n",
-    summits: "7 0 Horn @120\n",
-  }
-
-  expect files.run("--tripod 2 --walk 30 --reach 6") == success("""
-    WALK of length 120 at a tripod height of 2, reaching 6
-
-    Horn (7, 0) at 120
-      0-90, Hut (0, 0) to (3, 0): in view
-      120, Foot (4, 0): in reach with camera height 6
-
-    Best: 0-90, Hut (0, 0) to (3, 0): Horn (7, 0) at 120
-
-    """)
-}
-
-test "an elevation may be negative, needs no name, and is only a summit's last word"
-    with scenarios {
-  files = Files {
-    grid: "-30 -30 -20 -30 -15\n",
-    trail: "0 0 Camp @5\n",
-    summits: "4 0 @-5\n2 0 Cairn @2 east\n",
-  }
-
-  expect files.run("--tripod 2") == success("""
-    VIEWPOINTS at a tripod height of 2
-
-    In view: (4, 0) at -5 + Cairn @2 east (2, 0)
-      Camp @5 (0, 0)
-
-    """)
-}
-
 test "a camera on the ground sees a tip above its neighbor" with scenarios {
   files = Files {
     grid: "100 100 100\n",
@@ -135,17 +99,6 @@ test "a camera on the ground sees a tip above its neighbor" with scenarios {
     """)
 }
 
-test "an elevation that isn't a whole number is refused, with its file and line" with scenarios {
-  files = Files {
-    grid: "100 100 110 100 115\n",
-    trail: "0 0 Hut\n",
-    summits: "2 0 Knoll\n4 0 Horn @125.5\n",
-  }
-
-  expect files.run(each("--tripod 2", "--tripod 2 --walk 30"))
-    == refusal("summits.txt:2: expected a whole number after @, but found \"@125.5\"")
-}
-
 test "a summit that's surveyed below the grid is never in view, and gets no height" with scenarios {
   files = Files { grid: "100 90 115\n", trail: "0 0 Hut\n", summits: "2 0 Low @114\n2 0 Horn\n" }
   expect files.run("--tripod 2") == success("""
@@ -159,20 +112,6 @@ test "a summit that's surveyed below the grid is never in view, and gets no heig
     From Hut (0, 0)
       Low (2, 0) at 114: blocked at any height
         the summit is below the grid's ground there, elevation 115
-
-    """)
-}
-
-test "on a walk, it's hidden even from its own grid point" with scenarios {
-  files = Files { grid: "? 100 90 115\n", trail: "0 0 Hut\n3 0 Top\n", summits: "3 0 Low @114\n" }
-  expect files.run("--tripod 2 --walk 30 --reach 1000") == success("""
-    WALK of length 90 at a tripod height of 2, reaching 1000
-
-    Low (3, 0) at 114
-      0, Hut (0, 0): unknown
-      30-90, (1, 0) to Top (3, 0): hidden at any height
-
-    Best: no summit in view
 
     """)
 }
@@ -200,4 +139,92 @@ test "a surveyed elevation doesn't fill in a missing grid point" with scenarios 
         elevation missing at (4, 0)
 
     """)
+}
+
+test "a long line names the point that's missing, and not its neighbor" with scenarios {
+  files = Files {
+    grid: "{"100 ".repeat(202)}\n100 ? {"100 ".repeat(199)}900\n",
+    trail: "0 0 Hut\n",
+    summits: "201 1 Horn\n",
+  }
+
+  expect files.run("--tripod 2") == success("""
+    VIEWPOINTS at a tripod height of 2
+
+    No summit in view
+      Hut (0, 0), unknown for Horn (201, 1)
+
+    OBSTRUCTIONS
+
+    From Hut (0, 0)
+      Horn (201, 1): unknown
+        elevation missing at (1, 1)
+
+    """)
+}
+
+test "of two missing points at a crossing, the one nearer the top left is named" with scenarios {
+  files = Files {
+    grid: "10 ? 10 10\n10 ? 10 10\n10 10 10 10\n",
+    trail: "0 0 Hut\n0 1 Cave\n0 2 Lake\n",
+    summits: "3 1 Horn\n",
+  }
+
+  expect files.run("--tripod 2") == success("""
+    VIEWPOINTS at a tripod height of 2
+
+    No summit in view
+      Hut (0, 0), unknown for Horn (3, 1)
+      Cave (0, 1), unknown for Horn (3, 1)
+      Lake (0, 2), unknown for Horn (3, 1)
+
+    OBSTRUCTIONS
+
+    From Hut (0, 0)
+      Horn (3, 1): unknown
+        elevation missing at (1, 0)
+
+    From Cave (0, 1)
+      Horn (3, 1): unknown
+        elevation missing at (1, 1)
+
+    From Lake (0, 2)
+      Horn (3, 1): unknown
+        elevation missing at (1, 1)
+
+    """)
+}
+
+test "a gap is named by its grid point, while a ridge stays between grid points" with scenarios {
+  files = Files {
+    grid: "10 40 10 10 10\n10 40 10 ? 30\n",
+    trail: "0 0 Hut\n",
+    summits: "4 1 Horn\n",
+  }
+
+  expect files.run("--tripod 2") == success("""
+    VIEWPOINTS at a tripod height of 2
+
+    No summit in view
+      Hut (0, 0)
+
+    OBSTRUCTIONS
+
+    From Hut (0, 0)
+      Horn (4, 1): blocked, height unknown (at least 32 extra)
+        ridge at (1, 0.25), elevation 40: 32 extra
+        elevation missing at (3, 1)
+
+    """)
+}
+
+test "the most extreme numbers are printed exactly" with scenarios {
+  (low, high) = (-9998, Int.max_value())
+  files = Files { grid: "{low} {high} {high}\n{high} {high} {low}", trail: "0 0", summits: "2 1" }
+
+  // The ridge is halfway, and 2^63 + 9997 above both ends, so the line grazes it from twice that.
+  expect files.run("--tripod {high}").stdout.lines().last_items(2) == [
+    "  (2, 1): blocked, needs camera height 18446744073709571611 (9223372036854795804 extra)",
+    "    ridge at (1, 0.5), elevation {high}: 9223372036854795804 extra",
+  ]
 }

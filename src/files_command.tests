@@ -1,4 +1,4 @@
-// These tests run the real main on text from spreadsheets and web pages, on a simulated machine.
+// Tests how the command reads its three files, including text from spreadsheets and web pages.
 import server/scenarios
 import ./command { Files, refusal, success }
 
@@ -133,4 +133,86 @@ test "the header's mark may end with a decimal point and zeros" with scenarios {
         elevation missing at (1, 0)
 
     """)
+}
+
+test "a void is missing under a header that names another mark" with scenarios {
+  files = Files {
+    grid: "NODATA_value -9999\n100 -32768 100\n",
+    trail: "0 0 Hut\n",
+    summits: "2 0 Horn\n",
+  }
+
+  expect files.run("--tripod 2") == success("""
+    VIEWPOINTS at a tripod height of 2
+
+    No summit in view
+      Hut (0, 0), unknown for Horn (2, 0)
+
+    OBSTRUCTIONS
+
+    From Hut (0, 0)
+      Horn (2, 0): unknown
+        elevation missing at (1, 0)
+
+    """)
+}
+
+test "-9999 and the header's mark are both missing, and -9998 is ground" with scenarios {
+  joined = "NODATA_value -999\n100 -9998 100 -9999 100\n100 100 100 100 100\n100 100 -999 100 100\n"
+  files = Files {
+    grid: joined,
+    trail: "2 0 Col\n2 1 Hut\n",
+    summits: "0 0 Horn\n4 0 Dome\n2 2 Knob\n",
+  }
+
+  expect files.run("--tripod 2") == success("""
+    VIEWPOINTS at a tripod height of 2
+
+    In view: Horn (0, 0)
+      Col (2, 0), unknown for Dome (4, 0) and Knob (2, 2)
+      Hut (2, 1), unknown for Dome (4, 0) and Knob (2, 2)
+
+    OBSTRUCTIONS
+
+    From Col (2, 0)
+      Dome (4, 0): unknown
+        elevation missing at (3, 0)
+      Knob (2, 2): unknown
+        elevation missing at (2, 2)
+
+    From Hut (2, 1)
+      Dome (4, 0): unknown
+        elevation missing at (3, 0)
+      Knob (2, 2): unknown
+        elevation missing at (2, 2)
+
+    """)
+}
+
+test "an elevation may be negative, needs no name, and is only a summit's last word"
+    with scenarios {
+  files = Files {
+    grid: "-30 -30 -20 -30 -15\n",
+    trail: "0 0 Camp @5\n",
+    summits: "4 0 @-5\n2 0 Cairn @2 east\n",
+  }
+
+  expect files.run("--tripod 2") == success("""
+    VIEWPOINTS at a tripod height of 2
+
+    In view: (4, 0) at -5 + Cairn @2 east (2, 0)
+      Camp @5 (0, 0)
+
+    """)
+}
+
+test "an elevation that isn't a whole number is refused, with its file and line" with scenarios {
+  files = Files {
+    grid: "100 100 110 100 115\n",
+    trail: "0 0 Hut\n",
+    summits: "2 0 Knoll\n4 0 Horn @125.5\n",
+  }
+
+  expect files.run(each("--tripod 2", "--tripod 2 --walk 30"))
+    == refusal("summits.txt:2: expected a whole number after @, but found \"@125.5\"")
 }
