@@ -216,3 +216,43 @@ test "an elevation that isn't a whole number is refused, with its file and line"
   expect files.run(each("--tripod 2", "--tripod 2 --walk 30"))
     == refusal("summits.txt:2: expected a whole number after @, but found \"@125.5\"")
 }
+
+test "a profile with nrows may have blank lines, a byte-order mark and any line ends"
+    with scenarios {
+  files = Files {
+    grid: "\u{feff}ncols 1\r\nNROWS 3\r\ncellsize 30.5\r\n\r\n-10\r\n\r\n-5\r\n-2\r\n",
+    trail: "0 0 Hut\r",
+    summits: "0 2 Horn\r",
+  }
+
+  expect files.run("--tripod 2") == success("""
+    VIEWPOINTS at a tripod height of 2
+
+    No summit in view
+      Hut (0, 0)
+
+    OBSTRUCTIONS
+
+    From Hut (0, 0)
+      Horn (0, 2): blocked, needs camera height 3 (1 extra)
+        ridge at (0, 1), elevation -5: 1 extra
+
+    """)
+}
+
+test "tabs after the last elevation of a row or the grid change nothing" with scenarios {
+  files = Files { grid: "1 900\t\n5\t7\t\t\n\t\t\n", trail: "0 1 Hut\n", summits: "1 0 Horn\n" }
+  expect files.run("--tripod 2") == success("""
+    VIEWPOINTS at a tripod height of 2
+
+    In view: Horn (1, 0)
+      Hut (0, 1)
+
+    """)
+}
+
+test "an empty cell between tabs is refused" with scenarios {
+  message = "a tab leaves an empty cell, so remove it, or write ? for a missing elevation"
+  files = Files { grid: "100\t100\t100\n100\t\t100\n", trail: "0 0 Hut\n", summits: "2 0 Horn\n" }
+  expect files.run(each("--tripod 2", "--tripod 2 --walk 30")) == refusal("grid.txt:2: {message}")
+}

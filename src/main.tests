@@ -90,7 +90,7 @@ test "a bad reach is refused" with scenarios {
     == refusal("--reach: can't be negative (see --help)")
   expect example.run("--tripod 2 --walk 30 --reach 9.5")
     == refusal("--reach has to be an integer (see --help)")
-  expect example.run("--tripod 2 --reach {each(2, 9)}")
+  expect example.run("--tripod 2 --reach {each(2, 5, 9)}")
     == refusal("--reach needs --walk (see --help)")
 }
 

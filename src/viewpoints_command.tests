@@ -228,3 +228,82 @@ test "the most extreme numbers are printed exactly" with scenarios {
     "    ridge at (1, 0.5), elevation {high}: 9223372036854795804 extra",
   ]
 }
+
+test "groups with the most summits come first, and ridges are listed from the camera outward"
+    with scenarios {
+  files = Files {
+    grid: "20 0 0 15 0 15 0 20\n",
+    trail: "4 0 Pit\n6 0 East\n2 0 West\n3 0 Rib\n1 0 Foot\n",
+    summits: "0 0 Horn\n7 0 Dome\n",
+  }
+
+  expect files.run("--tripod 1") == success("""
+    VIEWPOINTS at a tripod height of 1
+
+    In view: Horn (0, 0) + Dome (7, 0)
+      Rib (3, 0)
+
+    In view: Dome (7, 0)
+      East (6, 0)
+
+    In view: Horn (0, 0)
+      West (2, 0)
+      Foot (1, 0)
+
+    No summit in view
+      Pit (4, 0)
+
+    OBSTRUCTIONS
+
+    From Pit (4, 0)
+      Horn (0, 0): blocked, needs camera height 14 (13 extra)
+        ridge at (3, 0), elevation 15: 13 extra
+      Dome (7, 0): blocked, needs camera height 13 (12 extra)
+        ridge at (5, 0), elevation 15: 12 extra
+
+    From East (6, 0)
+      Horn (0, 0): blocked, needs camera height 15 (14 extra)
+        ridge at (5, 0), elevation 15: 14 extra
+        ridge at (3, 0), elevation 15: 10 extra
+
+    From West (2, 0)
+      Dome (7, 0): blocked, needs camera height 14 (13 extra)
+        ridge at (3, 0), elevation 15: 13 extra
+        ridge at (5, 0), elevation 15: 7 extra
+
+    From Foot (1, 0)
+      Dome (7, 0): blocked, needs camera height 13 (12 extra)
+        ridge at (3, 0), elevation 15: 12 extra
+        ridge at (5, 0), elevation 15: 5 extra
+
+    """)
+}
+
+test "from one point, summits are blocked, below the grid and unknown" with scenarios {
+  files = Files {
+    grid: "0 9 0 9 8 ? 0\n",
+    trail: "0 0 Hut\n",
+    summits: "4 0 Twin\n4 0 Low @7\n6 0 Sunk @-1\n5 0 Tip @40\n",
+  }
+
+  expect files.run("--tripod 2") == success("""
+    VIEWPOINTS at a tripod height of 2
+
+    No summit in view
+      Hut (0, 0), unknown for Tip (5, 0) at 40
+
+    OBSTRUCTIONS
+
+    From Hut (0, 0)
+      Twin (4, 0): blocked, needs camera height 13 (11 extra)
+        ridge at (1, 0), elevation 9: 8 extra
+        ridge at (3, 0), elevation 9: 11 extra
+      Low (4, 0) at 7: blocked at any height
+        the summit is below the grid's ground there, elevation 8
+      Sunk (6, 0) at -1: blocked at any height
+        the summit is below the grid's ground there, elevation 0
+      Tip (5, 0) at 40: unknown
+        elevation missing at (5, 0)
+
+    """)
+}

@@ -181,3 +181,50 @@ test "a summit that's surveyed below the grid is hidden even from its own grid p
 
     """)
 }
+
+test "the best run leaves out a summit that's below the grid, but not another in its place"
+    with scenarios {
+  files = Files {
+    grid: "? 100 90 115\n",
+    trail: "0 0 Hut\n3 0 Top\n",
+    summits: "3 0 Low @114\n3 0 Horn\n",
+  }
+
+  expect files.run("--tripod 2 --walk 30 --reach 1000") == success("""
+    WALK of length 90 at a tripod height of 2, reaching 1000
+
+    Low (3, 0) at 114
+      0, Hut (0, 0): unknown
+      30-90, (1, 0) to Top (3, 0): hidden at any height
+
+    Horn (3, 0)
+      0, Hut (0, 0): unknown
+      30-90, (1, 0) to Top (3, 0): in view
+
+    Best: 30-90, (1, 0) to Top (3, 0): Horn (3, 0)
+
+    """)
+}
+
+test "a slanting leg rounds its steps and its distances, with halves going up" with scenarios {
+  files = Files {
+    grid: "0 0 0 0 0\n0 0 0 0 0\n0 0 9 0 0\n0 0 0 0 0\n",
+    trail: "0 0 Gate\n4 3 Lake\n",
+    summits: "2 2 Knob\n0 3 Cairn\n",
+  }
+
+  expect files.run("--tripod 2 --walk 1") == success("""
+    WALK of length 5 at a tripod height of 2
+
+    Knob (2, 2)
+      0-5, Gate (0, 0) to Lake (4, 3): in view
+
+    Cairn (0, 3)
+      0-3, Gate (0, 0) to (2, 2): in view
+      4, (3, 2): hidden, easiest at (3, 2) with camera height 10
+      5, Lake (4, 3): in view
+
+    Best: 0-3, Gate (0, 0) to (2, 2): Knob (2, 2) + Cairn (0, 3)
+
+    """)
+}
