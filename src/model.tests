@@ -61,17 +61,26 @@ fn ends_underground(rows: [List<Int?>], start: Pair, end: Pair, surveyed: Int?) 
     and tip < ground
 }
 
+// `needs_at_least` is for a line with a missing elevation, and `under` has the grid's elevation at
+// a summit that's surveyed below it.
+pub type Verdict =
+  | visible
+  | needs(height: Int)
+  | needs_at_least(height: Int)
+  | under(ground: Int)
+  | unknown
+
 pub fn verdict(
   rows: [List<Int?>],
   start: Pair,
   end: Pair,
   tripod: Int,
   surveyed: Int? = none,
-) -> Text {
-  base = rows[start.1][start.0] else return "unknown"
-  summit = (surveyed else rows[end.1][end.0]) else return "unknown"
+) -> Verdict {
+  base = rows[start.1][start.0] else return :unknown
+  summit = (surveyed else rows[end.1][end.0]) else return :unknown
   if ends_underground(rows, start, end, surveyed) and rows[end.1][end.0] is some(ground) {
-    return "under {ground}"
+    return :under(ground)
   }
 
   all = meetings(rows, start, end)
@@ -82,9 +91,9 @@ pub fn verdict(
   while all.any(at => at.blocks(base + height, summit)) { height += 1 }
 
   if rows[end.1][end.0] is none or all.any(at => at.ground is none) {
-    if height == tripod { "unknown" } else { "needs at least {height}" }
+    if height == tripod { :unknown } else { :needs_at_least(height) }
   } else {
-    if height == tripod { "visible" } else { "needs {height}" }
+    if height == tripod { :visible } else { :needs(height) }
   }
 }
 

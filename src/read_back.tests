@@ -2,16 +2,14 @@
 import random
 import server/scenarios { run_command, write_file }
 import ./main
-import ./model { Crest, Pair, Side }
+import ./model { Crest, Pair, Side, Verdict }
 
 // What a report says. Points and summits are named as they're printed.
 data Reading { tripod: Int, groups: List<Group> = [], hindered: List<Hindered> = [] }
 data Group { in_view: List<Text>, members: List<Member> = [] }
 data Member { point: Text, unknown: List<Text> }
 data Hindered { point: Text, obstructions: List<Obstruction> = [] }
-
-// The verdict is in the model's words.
-data Obstruction { summit: Text, verdict: Text, crests: List<Crest> = [], gap: Pair? = none }
+data Obstruction { summit: Text, verdict: Verdict, crests: List<Crest> = [], gap: Pair? = none }
 
 // Returns what stands for each * in the pattern, or none if the line doesn't fit it.
 fn fields(line: Str, pattern: Str) -> List<Text>? {
@@ -26,7 +24,11 @@ fn fields(line: Str, pattern: Str) -> List<Text>? {
   if rest.is_empty() { found } else { none }
 }
 
-fn whole(text: Str) -> Int { text.to_int() else panic("{text} isn't a whole number") }
+fn whole(text: Str) -> Int {
+  if text.to_int() is some(number) and text == "{number}" { return number }
+  panic("{text} isn't a plain whole number")
+}
+
 fn decimal(text: Str) -> F64 { text.to_float() else panic("{text} isn't a number") }
 
 // Panics at any line that has no place in a report.
@@ -68,27 +70,42 @@ fn read_group(paragraph: Str) -> Group {
 fn read_hindered(paragraph: Str, tripod: Int) -> Hindered {
   lines = paragraph.lines()
   some([point]) = fields(lines[0], "From *") else panic("can't read {lines[0]}")
-  var obstructions = List<Obstruction>()
+
+  // Each summit's line is followed by its details, which are indented further.
+  var entries = List<List<Str>>()
   for line in lines[1..] {
     if line.starts_with("    ") {
-      obstructions[obstructions.size - 1].read_detail(line, tripod)
+      entries[entries.size - 1].push(line)
     } else {
-      some([summit, verdict]) = fields(line, "  *: *") else panic("can't read {line}")
-      obstructions.push(Obstruction { summit, verdict: read_verdict(verdict, tripod) })
+      entries.push([line])
     }
   }
 
-  Hindered { point, obstructions }
+  Hindered { point, obstructions: entries.map(entry => read_obstruction(entry, tripod)) }
 }
 
-fn read_verdict(text: Str, tripod: Int) -> Text {
+fn read_obstruction(lines: [Str], tripod: Int) -> Obstruction {
+  some([summit, words]) = fields(lines[0], "  *: *") else panic("can't read {lines[0]}")
+  if words == "blocked at any height" {
+    [_, line] = lines else panic("{lines[0]} should have one detail")
+    some([ground]) = fields(line, "    the summit is below the grid's ground there, elevation *")
+      else panic("can't read {line}")
+    return Obstruction { summit, verdict: :under(whole(ground)) }
+  }
+
+  var obstruction = Obstruction { summit, verdict: read_verdict(words, tripod) }
+  for line in lines[1..] { obstruction.read_detail(line, tripod) }
+  obstruction
+}
+
+fn read_verdict(text: Str, tripod: Int) -> Verdict {
   if fields(text, "blocked, needs camera height * (* extra)") is some([height, extra]) {
     if whole(height) != tripod + whole(extra) { panic("the extra height is wrong in {text}") }
-    "needs {height}"
+    :needs(whole(height))
   } else if fields(text, "blocked, height unknown (at least * extra)") is some([extra]) {
-    "needs at least {tripod + whole(extra)}"
-  } else if text == "unknown" or text == "blocked at any height" {
-    text
+    :needs_at_least(tripod + whole(extra))
+  } else if text == "unknown" {
+    :unknown
   } else {
     panic("can't read {text}")
   }
@@ -96,11 +113,7 @@ fn read_verdict(text: Str, tripod: Int) -> Text {
 
 fn Obstruction.read_detail(edit self, line: Str, tripod: Int) {
   if @gap is not none { panic("{line} follows the missing elevation") }
-  if @verdict == "blocked at any height" {
-    some([ground]) = fields(line, "    the summit is below the grid's ground there, elevation *")
-      else panic("can't read {line}")
-    @verdict = "under {ground}"
-  } else if fields(line, "    ridge at (*, *), elevation *: * extra") is some([x, y, z, extra]) {
+  if fields(line, "    ridge at (*, *), elevation *: * extra") is some([x, y, z, extra]) {
     @crests.push(Crest {
       column: decimal(x),
       row: decimal(y),
@@ -143,7 +156,7 @@ fn Scene.obstruction(self, point: Stop, summit: Stop, tripod: Int) -> Obstructio
   }
 }
 
-fn summits_with(all: [Obstruction], verdict: Str) -> List<Text> {
+fn summits_with(all: [Obstruction], verdict: Verdict) -> List<Text> {
   all.filter(each => each.verdict == verdict).map(each => each.summit)
 }
 
@@ -151,8 +164,8 @@ fn Scene.expected(self, tripod: Int) -> Reading {
   var reading = Reading { tripod }
   for point in @trail {
     all = @summits.map(summit => @obstruction(point, summit, tripod))
-    in_view = summits_with(all, "visible")
-    member = Member { point: point.label(), unknown: summits_with(all, "unknown") }
+    in_view = summits_with(all, :visible)
+    member = Member { point: point.label(), unknown: summits_with(all, :unknown) }
     if edit reading.groups.first_where(group => group.in_view == in_view) is some(group) {
       group.members.push(member)
     } else {
@@ -160,7 +173,7 @@ fn Scene.expected(self, tripod: Int) -> Reading {
       reading.groups.insert(place, Group { in_view, members: [member] })
     }
 
-    obstructions = all.filter(each => each.verdict != "visible")
+    obstructions = all.filter(each => each.verdict != :visible)
     if not obstructions.is_empty() {
       reading.hindered.push(Hindered { point: point.label(), obstructions })
     }

@@ -28,13 +28,13 @@ fn crests_in(verdict: sight.Verdict) -> List<Crest> {
   }
 }
 
-fn summary(verdict: sight.Verdict) -> Text {
+fn summary(verdict: sight.Verdict) -> model.Verdict {
   match verdict {
-    :visible => "visible"
-    :blocked(height, _) => "needs {height}"
-    :blocked_with_gap(height, _, _) => "needs at least {height}"
-    :buried(ground) => "under {ground}"
-    :unknown(_) => "unknown"
+    :visible => :visible
+    :blocked(height, _) => :needs(Int(height))
+    :blocked_with_gap(height, _, _) => :needs_at_least(Int(height))
+    :buried(ground) => :under(ground)
+    :unknown(_) => :unknown
   }
 }
 

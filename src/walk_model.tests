@@ -41,7 +41,7 @@ fn steps_of(trail: [Stop], spacing: Int) -> List<Stop> {
 }
 
 fn Scene.works(self, step: Stop, summit: Stop, height: Int) -> Bool {
-  model.verdict(@rows, step.at, summit.at, height, summit.surveyed) == "visible"
+  model.verdict(@rows, step.at, summit.at, height, summit.surveyed) == :visible
 }
 
 // On these grids, a height that works is below 100.
@@ -52,25 +52,34 @@ fn Scene.least_height(self, steps: [Stop], summit: Stop) -> Int? {
   height
 }
 
-fn Scene.kind(self, step: Stop, summit: Stop) -> Text {
-  if @works(step, summit, @tripod) { return "in view" }
-  if @least_height([step], summit) is some(height) and height <= @reach { return "in reach" }
-  at_reach = model.verdict(@rows, step.at, summit.at, @reach, summit.surveyed)
-  if at_reach.starts_with("under") { return "hidden at any height" }
-  if at_reach.starts_with("needs") { "hidden" } else { "unknown" }
+type Kind = in_view | in_reach | hidden | hidden_at_any_height | unknown
+
+fn Scene.kind(self, step: Stop, summit: Stop) -> Kind {
+  if @works(step, summit, @tripod) { return :in_view }
+  if @least_height([step], summit) is some(height) and height <= @reach { return :in_reach }
+  match model.verdict(@rows, step.at, summit.at, @reach, summit.surveyed) {
+    :under(_) => :hidden_at_any_height
+    :needs(_) | :needs_at_least(_) => :hidden
+    :unknown => :unknown
+    :visible => panic("no height up to the reach works")
+  }
 }
 
 fn Scene.describe(self, stretch: [Stop], summit: Stop) -> Text {
-  kind = @kind(stretch[0], summit)
-  if kind == "in reach" {
-    height = @least_height(stretch, summit) else panic("it's in reach")
-    return "in reach with camera height {height}"
+  match @kind(stretch[0], summit) {
+    :in_view => "in view"
+    :in_reach => {
+      height = @least_height(stretch, summit) else panic("it's in reach")
+      "in reach with camera height {height}"
+    }
+    :hidden => {
+      known = stretch.filter_map(step => @least_height([step], summit).map(h => (h, step.label())))
+      (height, label) = known.sorted_by(each => each.0).first() else return "hidden, height unknown"
+      "hidden, easiest at {label} with camera height {height}"
+    }
+    :hidden_at_any_height => "hidden at any height"
+    :unknown => "unknown"
   }
-
-  if kind != "hidden" { return kind }
-  known = stretch.filter_map(step => @least_height([step], summit).map(h => (h, step.label())))
-  (height, label) = known.sorted_by(each => each.0).first() else return "hidden, height unknown"
-  "hidden, easiest at {label} with camera height {height}"
 }
 
 fn span(run: [Stop]) -> Text {
