@@ -38,9 +38,22 @@ fn summary(verdict: sight.Verdict) -> model.Verdict {
   }
 }
 
-fn all_lines(columns: Side, rows: Side) -> List<Line> {
+fn all_lines(terrain: Terrain) -> List<Line> {
+  (columns, rows) = (terrain.rows[0].size, terrain.rows.size)
   points = List.filled_by(columns * rows, i => Point { column: i % columns, row: i / columns })
   points.flat_map(start => points.map(end => Line { start, end }))
+}
+
+// Compares the verdict, the ridges and the missing point that's named, on every line in the grid.
+fn expect_agreement(terrain: Terrain, tripod: Tripod, surveyed: Surveyed? = none) {
+  for line in all_lines(terrain) {
+    start = (line.start.column, line.start.row)
+    end = (line.end.column, line.end.row)
+    verdict = sight.look(terrain, Line { ..line, end_elevation: surveyed }, tripod)
+    expect summary(verdict) == model.verdict(terrain.rows, start, end, tripod, surveyed)
+    expect crests_in(verdict) == model.crests(terrain.rows, start, end, tripod, surveyed)
+    expect gap_in(verdict) == model.gap(terrain.rows, start, end, surveyed)
+  }
 }
 
 test "every line in a grid agrees with the model" (
@@ -50,38 +63,31 @@ test "every line in a grid agrees with the model" (
   has_gaps: Bool,
   tripod: Tripod,
 ) {
-  terrain = random_terrain(seed, columns, rows, has_gaps)
-  for line in all_lines(columns, rows) {
-    start = (line.start.column, line.start.row)
-    end = (line.end.column, line.end.row)
-    expect summary(sight.look(terrain, line, tripod))
-      == model.verdict(terrain.rows, start, end, tripod)
-  }
+  expect_agreement(random_terrain(seed, columns, rows, has_gaps), tripod)
 }
 
+// A drawn size is often too small for several ridges or gaps on one line, so these two fix it.
 test "every ridge agrees with the model" (seed: u64, has_gaps: Bool, tripod: Tripod) {
-  terrain = random_terrain(seed, 6, 4, has_gaps)
-  for line in all_lines(6, 4) {
-    start = (line.start.column, line.start.row)
-    end = (line.end.column, line.end.row)
-    expect crests_in(sight.look(terrain, line, tripod))
-      == model.crests(terrain.rows, start, end, tripod)
-  }
+  expect_agreement(random_terrain(seed, 6, 4, has_gaps), tripod)
 }
 
 test "the missing elevation that's named agrees with the model" (seed: u64, tripod: Tripod) {
-  terrain = random_terrain(seed, 6, 4, true)
-  for line in all_lines(6, 4) {
-    start = (line.start.column, line.start.row)
-    end = (line.end.column, line.end.row)
-    expect gap_in(sight.look(terrain, line, tripod)) == model.gap(terrain.rows, start, end)
-  }
+  expect_agreement(random_terrain(seed, 6, 4, true), tripod)
+}
+
+test "every line to a surveyed elevation agrees with the model" (
+  seed: u64,
+  has_gaps: Bool,
+  tripod: Tripod,
+  surveyed: Surveyed,
+) {
+  expect_agreement(random_terrain(seed, 5, 4, has_gaps), tripod, surveyed)
 }
 
 test "whatever stands in a gap, what I was told stays true" (seed: u64, filling: i16) {
   terrain = random_terrain(seed, 5, 5, true)
   filled = Terrain { rows: terrain.rows.map(row => row.map(z => some(z else Int(filling)))) }
-  for line in all_lines(5, 5) {
+  for line in all_lines(terrain) {
     verdict = sight.look(terrain, line, 1)
     truth = sight.look(filled, line, 1)
     match verdict {
@@ -100,31 +106,14 @@ test "raising the whole grid by a constant changes no verdict" (
 ) {
   terrain = random_terrain(seed, 5, 5, true)
   raised = Terrain { rows: terrain.rows.map(row => row.map(z => z.map(level => level + rise))) }
-  for line in all_lines(5, 5) {
+  for line in all_lines(terrain) {
     expect summary(sight.look(raised, line, tripod)) == summary(sight.look(terrain, line, tripod))
-  }
-}
-
-test "every line to a surveyed elevation agrees with the model" (
-  seed: u64,
-  has_gaps: Bool,
-  tripod: Tripod,
-  surveyed: Surveyed,
-) {
-  terrain = random_terrain(seed, 5, 4, has_gaps)
-  for line in all_lines(5, 4) {
-    start = (line.start.column, line.start.row)
-    end = (line.end.column, line.end.row)
-    verdict = sight.look(terrain, Line { ..line, end_elevation: surveyed }, tripod)
-    expect summary(verdict) == model.verdict(terrain.rows, start, end, tripod, surveyed)
-    expect crests_in(verdict) == model.crests(terrain.rows, start, end, tripod, surveyed)
-    expect gap_in(verdict) == model.gap(terrain.rows, start, end, surveyed)
   }
 }
 
 test "ending a line at the grid's own elevation changes nothing" (seed: u64, tripod: Tripod) {
   terrain = random_terrain(seed, 5, 5, true)
-  for line in all_lines(5, 5) {
+  for line in all_lines(terrain) {
     same = Line { ..line, end_elevation: terrain.elevation(line.end.column, line.end.row) }
     expect sight.look(terrain, same, tripod) == sight.look(terrain, line, tripod)
   }
