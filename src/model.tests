@@ -168,8 +168,3 @@ pub fn random_terrain(seed: u64, columns: Side, rows: Side, has_gaps: Bool) -> T
 
   terrain
 }
-
-// Half of all summits have one. It may be below, at or above a random terrain's ground.
-pub fn random_surveyed(edit rng: random.Rng) -> Int? {
-  if rng.below(2) == 0 { none } else { rng.below(9) - 2 }
-}

@@ -1,8 +1,7 @@
 // Runs the real main on drawn files, reads its report back, and compares that with the slow model.
-import random
-import server/scenarios { run_command, write_file }
-import ./main
+import server/scenarios
 import ./model { Crest, Pair, Side, Verdict }
+import ./scene { FileForm, Place, Scene, Summit, random_scene }
 
 // What a report says. Points and summits are named as they're printed.
 data Reading { tripod: Int, groups: List<Group> = [], hindered: List<Hindered> = [] }
@@ -126,33 +125,26 @@ fn Obstruction.read_detail(edit self, line: Str, tripod: Int) {
   }
 }
 
-data Stop { at: Pair, name: Text, surveyed: Int? = none }
-data Scene { rows: List<List<Int?>>, trail: List<Stop>, summits: List<Stop> }
-
-fn Stop.label(self) -> Text {
-  elevation = @surveyed.map(level => " at {level}") else ""
-  "{@name} ({@at.0}, {@at.1}){elevation}".trim()
-}
-
-fn Stop.line(self) -> Text {
-  elevation = @surveyed.map(level => " @{level}") else ""
-  "{@at.0} {@at.1} {@name}{elevation}"
-}
-
 // On grids this small, any number that's halfway between two hundredths is exact as a float.
 fn to_hundredths(number: F64) -> F64 { decimal(number.to_fixed(2)) }
 
-fn Scene.obstruction(self, point: Stop, summit: Stop, tripod: Int) -> Obstruction {
+fn expected_obstruction(
+  rows: [List<Int?>],
+  point: Place,
+  summit: Summit,
+  tripod: Int,
+) -> Obstruction {
+  (start, end) = (point.at, summit.place.at)
   Obstruction {
     summit: summit.label(),
-    verdict: model.verdict(@rows, point.at, summit.at, tripod, summit.surveyed),
-    crests: model.crests(@rows, point.at, summit.at, tripod, summit.surveyed).map(crest => Crest {
+    verdict: model.verdict(rows, start, end, tripod, summit.surveyed),
+    crests: model.crests(rows, start, end, tripod, summit.surveyed).map(crest => Crest {
       column: to_hundredths(crest.column),
       row: to_hundredths(crest.row),
       elevation: to_hundredths(crest.elevation),
       camera_height: crest.camera_height,
     }),
-    gap: model.gap(@rows, point.at, summit.at, summit.surveyed),
+    gap: model.gap(rows, start, end, summit.surveyed),
   }
 }
 
@@ -160,10 +152,10 @@ fn summits_with(all: [Obstruction], verdict: Verdict) -> List<Text> {
   all.filter(each => each.verdict == verdict).map(each => each.summit)
 }
 
-fn Scene.expected(self, tripod: Int) -> Reading {
+fn expected_reading(drawn: Scene, tripod: Int) -> Reading {
   var reading = Reading { tripod }
-  for point in @trail {
-    all = @summits.map(summit => @obstruction(point, summit, tripod))
+  for point in drawn.trail {
+    all = drawn.summits.map(summit => expected_obstruction(drawn.rows, point, summit, tripod))
     in_view = summits_with(all, :visible)
     member = Member { point: point.label(), unknown: summits_with(all, :unknown) }
     if edit reading.groups.first_where(group => group.in_view == in_view) is some(group) {
@@ -182,42 +174,6 @@ fn Scene.expected(self, tripod: Int) -> Reading {
   reading
 }
 
-// There are few names and positions, so that both are often repeated.
-fn random_stops(edit rng: random.Rng, most: Int, columns: Side, rows: Side) -> List<Stop> {
-  names = ["", "Hut", "Old mill"]
-  List.filled_by(1 + rng.below(most), _ => Stop {
-    at: (rng.below(columns), rng.below(rows)),
-    name: names[rng.below(names.size)],
-  })
-}
-
-table FileForm | header_mark: Int? | missing_mark: Str | line_end: Str {
-  plain        | none              | "?"               | "\n"
-  default_mark | none              | "-9999"           | "\r\n"
-  esri         | -32768            | "-32768"          | "\n"
-  old_mac      | 99                | "99"              | "\r"
-  joined       | -999              | "-32768"          | "\n"
-}
-
-fn Scene.grid_file(self, form: FileForm) -> Text {
-  var lines = List<Text>()
-  if form.header_mark is some(mark) {
-    lines = ["ncols {@rows[0].size}", "nrows {@rows.size}", "NODATA_value {mark}"]
-  }
-
-  for row in @rows {
-    lines.push(
-      row.map(z => if z is some(level) { "{level}" } else { "{form.missing_mark}" }).join(" ")
-    )
-  }
-
-  lines.join(form.line_end)
-}
-
-fn places_file(stops: [Stop], form: FileForm) -> Text {
-  stops.map(stop => stop.line()).join(form.line_end)
-}
-
 test "the report says just what the model does" (
   seed: u64,
   columns: Side,
@@ -225,23 +181,10 @@ test "the report says just what the model does" (
   has_gaps: Bool,
   form: FileForm,
 ) with scenarios {
-  var rng = random.new(seed)
-  var scene = Scene {
-    rows: model.random_terrain(seed, columns, rows, has_gaps).rows,
-    trail: random_stops(edit rng, 12, columns, rows),
-    summits: random_stops(edit rng, 4, columns, rows),
+  drawn = random_scene(seed, columns, rows, has_gaps, longest_trail: 12)
+  for tripod in [0, 1, 3] {
+    run = drawn.files(form).run("--tripod {tripod}")
+    expect run.exit_code == 0 and run.stderr == ""
+    expect read_report(run.stdout) == expected_reading(drawn, tripod)
   }
-
-  for edit summit in scene.summits { summit.surveyed = model.random_surveyed(edit rng) }
-
-  scenarios.run(main.main, autostart: false, () => {
-    write_file("grid", scene.grid_file(form))
-    write_file("trail", places_file(scene.trail, form))
-    write_file("summits", places_file(scene.summits, form))
-    for tripod in [0, 1, 3] {
-      run = run_command("grid --trail trail --summits summits --tripod {tripod}")
-      expect run.exit_code == 0 and run.stderr == ""
-      expect read_report(run.stdout) == scene.expected(tripod)
-    }
-  })
 }
