@@ -9,6 +9,13 @@ const highest_void = -9999
 
 type Header { columns: Int? = none, rows: Int? = none, missing_mark: Int? = none }
 
+// The part of a grid that has been read so far.
+type Draft {
+  header: Header = Header {},
+  rows: List<List<Int?>> = [],
+  first_blank: InputLine? = none,
+}
+
 // The limit is written out here, so that a slip in the code's own can't change it.
 pub spec fn has_no_void_as_ground(terrain: Terrain) -> Bool {
   every row in terrain.rows {
@@ -21,41 +28,87 @@ pub spec fn has_no_void_as_ground(terrain: Terrain) -> Bool {
 pub fn parse(text: Str) -> Terrain {
   claim if succeeds { has_no_void_as_ground(result) }
 
-  var header = Header {}, rows = List<List<Int?>>(), first_blank: InputLine? = none
-  for line in input.uncommented_lines(text.trim_end()) {
-    if rows.is_empty() and header.accept(line) { continue }
-    if has_empty_cell(line.text) { fail empty_cell(line, "a tab") }
-    if line.text.is_blank() {
-      if first_blank is none { first_blank = line }
-      continue
-    }
+  // Empty cells after the grid's last elevation can't move one. Without the trim, a line of only
+  // tabs that a spreadsheet leaves there would be refused.
+  lines = input.uncommented_lines(text.trim_end())
 
-    row = parse_row(line, header)
-    if has_split_cell(line.text, row.size) {
-      fail line.mistake("a space splits a cell, so remove it, or use only tabs between elevations")
-    }
-
-    columns = header.columns else rows.first()?.size else row.size
-    if row.size != columns {
-      fail line.mistake(
-        "expected {columns.with_noun("elevation", "elevations")}, but found {row.size}"
-      )
-    }
-
-    // In one column, an empty cell is a blank line, and only nrows can show that it's just spacing.
-    if columns == 1 and header.rows is none and first_blank is some(blank) {
-      fail empty_cell(blank, "a blank line")
-    }
-
-    rows.push(row)
+  var draft = Draft {}
+  for line in lines {
+    if draft.rows.is_empty() and draft.header.accept(line) { continue }
+    if line.text.is_blank() { draft.add_blank(line) } else { draft.add_row(line) }
   }
 
-  if rows.is_empty() { fail Mistake { message: "there are no elevations" } }
-  if header.rows is some(count) and count != rows.size {
-    fail Mistake { message: "expected {count.with_noun("row", "rows")}, but found {rows.size}" }
+  draft.check_height()
+  Terrain { rows: take draft.rows }
+}
+
+fn Draft.add_blank(edit self, line: InputLine) {
+  from line
+
+  if line.text.has('\t') { fail empty_cell(line, "a tab") }
+  if @first_blank is none { @first_blank = line }
+}
+
+fn Draft.add_row(edit self, line: InputLine) {
+  row = parse_row(line, @header)
+  @check_width(line, row.size)
+
+  // In one column, an empty cell is a blank line, and only nrows can show that it's just spacing.
+  if row.size == 1 and @header.rows is none and @first_blank is some(blank) {
+    fail empty_cell(blank, "a blank line")
   }
 
-  Terrain { rows }
+  @rows.push(row)
+}
+
+fn Draft.check_width(self, line: InputLine, width: Int) {
+  columns = @header.columns else @rows.first()?.size else width
+  if width != columns {
+    fail line.mistake("expected {columns.with_noun("elevation", "elevations")}, but found {width}")
+  }
+}
+
+fn Draft.check_height(self) {
+  if @rows.is_empty() { fail Mistake { message: "there are no elevations" } }
+  if @header.rows is some(count) and count != @rows.size {
+    fail Mistake { message: "expected {count.with_noun("row", "rows")}, but found {@rows.size}" }
+  }
+}
+
+fn parse_row(line: InputLine, header: Header) -> List<Int?> {
+  cell_count = count_filled_cells(line)
+  row = line.text.words().map(word => {
+    if word == "?" { return none }
+    elevation = line.whole_number(word)
+    if header.is_missing(elevation) { none } else { some(elevation) }
+  })
+
+  // A spreadsheet may write 1900 as "1 900". No cell is empty, so more elevations than cells means
+  // that one has been split. Only tabs can show that, so a row of one cell is taken as it stands.
+  if 1 < cell_count < row.size {
+    fail line.mistake("a space splits a cell, so remove it, or use only tabs between elevations")
+  }
+
+  row
+}
+
+// Counts the cells that tabs divide a row into, up to its last elevation, and refuses an empty one.
+// A spreadsheet writes nothing between its tabs for an empty cell, and skipping that would move
+// the elevations after it. The same tabs may only be there for alignment, so neither is assumed.
+fn count_filled_cells(line: InputLine) -> Int {
+  if not line.text.has('\t') { return 1 }
+
+  var count = 0
+  for cell in line.text.trim_end().split('\t') {
+    if cell.is_blank() { fail empty_cell(line, "a tab") }
+    count += 1
+  }
+
+  count
+}
+
+fn empty_cell(line: InputLine, cause: Str) -> Mistake {
+  line.mistake("{cause} leaves an empty cell, so remove it, or write ? for a missing elevation")
 }
 
 // Returns false if the line isn't part of a header.
@@ -94,29 +147,4 @@ fn set_once(edit field: Int?, description: Str, line: InputLine, number: Int) {
 
 fn Header.is_missing(self, number: Int) -> Bool {
   number <= highest_void or number == @missing_mark
-}
-
-// A spreadsheet writes nothing between its tabs for an empty cell, and skipping that would move
-// the elevations after it. The same tabs may only be there for alignment, so neither is assumed.
-fn has_empty_cell(row: Str) -> Bool {
-  row.has('\t') and row.trim_end().split('\t').any(cell => cell.is_blank())
-}
-
-fn empty_cell(line: InputLine, cause: Str) -> Mistake {
-  line.mistake("{cause} leaves an empty cell, so remove it, or write ? for a missing elevation")
-}
-
-// A spreadsheet may write 1900 as "1 900". Only the tabs between its cells can show that, so a row
-// without any is taken as it stands.
-fn has_split_cell(row: Str, elevation_count: Int) -> Bool {
-  cell_count = row.trim().count("\t") + 1
-  1 < cell_count < elevation_count
-}
-
-fn parse_row(line: InputLine, header: Header) -> List<Int?> {
-  line.text.words().map(word => {
-    if word == "?" { return none }
-    elevation = line.whole_number(word)
-    if header.is_missing(elevation) { none } else { some(elevation) }
-  })
 }
