@@ -30,7 +30,7 @@ pub fn parse(text: Str) -> Terrain {
 
   // Empty cells after the grid's last elevation can't move one. Without the trim, a line of only
   // tabs that a spreadsheet leaves there would be refused.
-  lines = input.uncommented_lines(text.trim_end())
+  lines = input.checked_lines(text.trim_end())
 
   var draft = Draft {}
   for line in lines {

@@ -9,8 +9,9 @@ pub data InputLine { number: Int, text: Str }
 // hide a point in a name or a comment.
 const other_line_ends: List<Text> = ["\r", "\u{b}", "\u{c}", "\u{85}", "\u{2028}", "\u{2029}"]
 
-// The lines keep their spacing, since a tab may stand for a spreadsheet's cell.
-pub fn uncommented_lines(text: Str) -> List<InputLine> {
+// Returns the lines that aren't comments, and refuses the file if one of them begins with #. They
+// keep their spacing, since a tab may stand for a spreadsheet's cell.
+pub fn checked_lines(text: Str) -> List<InputLine> {
   var all_lines = text.trim_prefix("\u{feff}").lines()
   for end in other_line_ends { all_lines = all_lines.flat_map(line => line.split_text(end)) }
 

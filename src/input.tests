@@ -9,7 +9,7 @@ test "a line ends at each character that Unicode ends one at, and at no other" {
   for code in 0..=0xffff {
     character = Char.of(u32(code)) else continue
     text = "0 0 Hut{character}1 0 Cave"
-    lines = uncommented_lines(text).map(line => "{line.number}: {line.text}")
+    lines = checked_lines(text).map(line => "{line.number}: {line.text}")
     expected: List<Text> = if must_break(code) {
       ["1: 0 0 Hut", "2: 1 0 Cave"]
     } else {
@@ -27,7 +27,7 @@ fn outcome(kind: FileKind, text: Str) -> Text {
   terrain = Terrain { rows: [[1]] }
   count = match kind {
     :grid => grid_file.parse(text).rows.size
-    :trail => places.parse(text, terrain).size
+    :trail => places.parse_trail(text, terrain).size
     :summits => places.parse_summits(text, terrain).size
   } catch e {
     return "refused at {e.line_number else 0}"

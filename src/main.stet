@@ -46,7 +46,7 @@ fn read_grid(file: cli.File) -> Terrain {
 }
 
 fn read_trail(file: cli.File, terrain: Terrain) -> List<Place> {
-  read_file(file, text => places.parse(text, terrain))
+  read_file(file, text => places.parse_trail(text, terrain))
 }
 
 fn read_summits(file: cli.File, terrain: Terrain) -> List<Summit> {

@@ -25,7 +25,7 @@ pub fn Summit.line_from(self, start: Point) -> Line {
   Line { start, end: @place.point, end_elevation: @surveyed }
 }
 
-pub fn parse(text: Str, terrain: Terrain) -> List<Place> {
+pub fn parse_trail(text: Str, terrain: Terrain) -> List<Place> {
   place_lines(text).map(line => parse_place(line, line.text.words().list(), terrain))
 }
 
@@ -34,7 +34,7 @@ pub fn parse_summits(text: Str, terrain: Terrain) -> List<Summit> {
 }
 
 fn place_lines(text: Str) -> List<InputLine> {
-  lines = input.uncommented_lines(text).filter(line => not line.text.is_blank())
+  lines = input.checked_lines(text).filter(line => not line.text.is_blank())
   if lines.is_empty() { fail Mistake { message: "there are no points" } }
   lines
 }

@@ -1,6 +1,6 @@
 const grid = Terrain { rows: [[1, 2, 3], [4, none, 6]] }
 
-fn read(text: Str) -> List<Place> { parse(text, grid) }
+fn read(text: Str) -> List<Place> { parse_trail(text, grid) }
 
 fn mistake_in(text: Str) -> Text {
   _ = read(text) catch e { return "{e.line_number else 0}: {e.message}" }
