@@ -1,9 +1,8 @@
 // Shows that a leg's rounded points lead from its start to its end, one neighbor at a time.
 part of route
 
-proof fn steps_join_up(leg: Line, found: [Step]) {
-  require found.size
-    == max((leg.end.column - leg.start.column).abs(), (leg.end.row - leg.start.row).abs())
+proof fn steps_join_up(leg: Leg, found: [Step]) {
+  require found.size == steps_due(leg)
   require every at, step in found { is_step(step.place.point, leg, at + 1, found.size) }
   claim if found.size > 0 {
     are_adjacent(leg.start, found[0].place.point) and found[found.size - 1].place.point == leg.end
@@ -26,9 +25,8 @@ proof fn steps_join_up(leg: Line, found: [Step]) {
   }
 }
 
-proof fn next_is_adjacent(leg: Line, taken: Int, count: Int, point: Point, next: Point) {
-  require count
-    == max((leg.end.column - leg.start.column).abs(), (leg.end.row - leg.start.row).abs())
+proof fn next_is_adjacent(leg: Leg, taken: Int, count: Int, point: Point, next: Point) {
+  require count == steps_due(leg)
   require is_step(point, leg, taken, count), is_step(next, leg, taken + 1, count)
   claim are_adjacent(point, next)
 }
