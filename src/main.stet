@@ -2,6 +2,7 @@
 import cli
 import io
 import system
+import ./camera { Camera }
 import ./grid_file
 import ./input { Mistake }
 import ./places { Place, Summit }
@@ -10,7 +11,7 @@ import ./route { Spacing }
 import ./sight { Height }
 import ./survey
 import ./terrain { Terrain }
-import ./walk { Camera }
+import ./walk
 import ./walk_report
 
 // Finds the trail points that see each summit, and the camera height needed where they don't.

@@ -4,7 +4,8 @@ import ./report
 import ./route { Step }
 import ./runs { Run }
 import ./sight { Height }
-import ./walk { Findings, Outlook }
+import ./stretches { Outlook }
+import ./walk { Findings }
 
 // `reach` is none unless the photographer gave one.
 pub fn text(
