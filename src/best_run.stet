@@ -1,26 +1,34 @@
 // Finds the run of steps on a walk that sees the most summits together.
 import ./runs { Run }
 
-// `in_view` has an entry for each summit in turn.
-pub data Best { run: Run, in_view: List<Bool> }
+pub data Best { run: Run, visible_by_summit: List<Bool> }
 
-pub spec fn count_of(in_view: [Bool]) -> Int { in_view.count(is_visible => is_visible) }
+pub spec fn count_of(visible_by_summit: [Bool]) -> Int {
+  visible_by_summit.count(is_visible => is_visible)
+}
 
 // Of the runs of steps that see the same summits, returns the one with the most summits, then the
 // most steps, then the earliest. `seen` says, for each step, which summits it sees.
-pub fn best(seen: [List<Bool>]) -> Best? {
+pub fn find(seen: [List<Bool>]) -> Best? {
   claim if result is some(chosen) {
-    count_of(chosen.in_view) > 0
+    count_of(chosen.visible_by_summit) > 0
       and chosen.run.last < seen.size
-      and every at in chosen.run.first..chosen.run.last + 1 { seen[at] == chosen.in_view }
+      and every at in chosen.run.first..chosen.run.last + 1 { seen[at] == chosen.visible_by_summit }
   }
 
-  claim every in_view in seen {
-    count_of(in_view) <= if result is some(chosen) { count_of(chosen.in_view) } else { 0 }
+  claim every visible_by_summit in seen {
+    count_of(visible_by_summit)
+      <= if result is some(chosen) { count_of(chosen.visible_by_summit) } else { 0 }
   }
 
   run = try runs.split(seen).max_by(each => (summit_count(seen[each.first]), each.size()))
-  if summit_count(seen[run.first]) == 0 { none } else { Best { run, in_view: seen[run.first] } }
+  if summit_count(seen[run.first]) == 0 {
+    none
+  } else {
+    Best { run, visible_by_summit: seen[run.first] }
+  }
 }
 
-fn summit_count(in_view: [Bool]) -> Int { in_view.count(is_visible => is_visible) }
+fn summit_count(visible_by_summit: [Bool]) -> Int {
+  visible_by_summit.count(is_visible => is_visible)
+}

@@ -1,8 +1,8 @@
 // Each chart is of one summit, with an x at each step that sees it. Returns the best run's first
 // and last steps, and an x for each summit that it sees.
 fn best_of(charts: [Str]) -> (Int, Int, Text)? {
-  found = try best(List.filled_by(charts[0].size, step => charts.map(chart => chart[step] == 'x')))
-  marks = found.in_view.map(is_visible => if is_visible { "x" } else { "." })
+  found = try find(List.filled_by(charts[0].size, step => charts.map(chart => chart[step] == 'x')))
+  marks = found.visible_by_summit.map(is_visible => if is_visible { "x" } else { "." })
   (found.run.first, found.run.last, marks.join(""))
 }
 

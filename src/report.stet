@@ -23,7 +23,7 @@ pub fn text(viewpoints: [Viewpoint], summits: [Summit], tripod: Height) -> Text 
 }
 
 fn add_combination(edit report: Text, combination: Combination, summits: [Summit]) {
-  in_view = labels(summits, combination.in_view)
+  in_view = labels(summits, combination.visible_by_summit)
   report.add(
     if in_view.is_empty() { "\nNo summit in view\n" } else { "\nIn view: {in_view.join(" + ")}\n" }
   )

@@ -24,10 +24,10 @@ pub type Outlook = in_view | in_reach(height: i128) | hidden(easiest: Easiest?) 
 
 pub data Stretch { run: Run, outlook: Outlook }
 
-// What the walk sees of one summit. `is_in_view` has an entry for each step in turn.
-pub data View { stretches: List<Stretch>, is_in_view: List<Bool> }
+// What the walk sees of one summit.
+pub data View { stretches: List<Stretch>, visible_by_step: List<Bool> }
 
-spec fn line_from(step: Step, summit: Summit) -> Line { line_to(summit, step.place.point) }
+spec fn sight_line(step: Step, summit: Summit) -> Line { line_to(summit, step.place.point) }
 
 spec fn kind_of(terrain: Terrain, line: Line, camera: Camera) -> Kind {
   if is_in_view(terrain, line, camera.tripod) { return :in_view }
@@ -57,7 +57,7 @@ pub fn view(terrain: Terrain, steps: [Step], summit: Summit, camera: Camera) -> 
   // A stretch is of the same kind as each of its steps, and of another than the stretch before.
   claim every stretch in result.stretches {
     every at in stretch.run.first..stretch.run.last + 1 {
-      stretch.outlook.kind() == kind_of(terrain, line_from(steps[at], summit), camera)
+      stretch.outlook.kind() == kind_of(terrain, sight_line(steps[at], summit), camera)
     }
   }
 
@@ -69,7 +69,7 @@ pub fn view(terrain: Terrain, steps: [Step], summit: Summit, camera: Camera) -> 
   claim every stretch in result.stretches {
     every at in stretch.run.first..stretch.run.last + 1 {
       (stretch.outlook is :in_view)
-        == is_in_view(terrain, line_from(steps[at], summit), camera.tripod)
+        == is_in_view(terrain, sight_line(steps[at], summit), camera.tripod)
     }
   }
 
@@ -79,7 +79,7 @@ pub fn view(terrain: Terrain, steps: [Step], summit: Summit, camera: Camera) -> 
       camera.tripod < given <= camera.reach and every height: i128 {
         if height >= 0 {
           (height >= given) == every at in stretch.run.first..stretch.run.last + 1 {
-            is_in_view(terrain, line_from(steps[at], summit), height)
+            is_in_view(terrain, sight_line(steps[at], summit), height)
           }
         }
       }
@@ -91,7 +91,7 @@ pub fn view(terrain: Terrain, steps: [Step], summit: Summit, camera: Camera) -> 
     if stretch.outlook is :hidden(some(easiest)) {
       stretch.run.has(easiest.step)
         and easiest.height > camera.reach
-        and is_in_view(terrain, line_from(steps[easiest.step], summit), easiest.height)
+        and is_in_view(terrain, sight_line(steps[easiest.step], summit), easiest.height)
     }
   }
 
@@ -101,27 +101,27 @@ pub fn view(terrain: Terrain, steps: [Step], summit: Summit, camera: Camera) -> 
       every height: i128 {
         if stretch.outlook is :hidden(found)
             and height >= 0
-            and is_in_view(terrain, line_from(steps[at], summit), height) {
+            and is_in_view(terrain, sight_line(steps[at], summit), height) {
           found is some(easiest) and easiest.is_no_harder_than(at, height)
         }
       }
     }
   }
 
-  claim result.is_in_view.size == steps.size
+  claim result.visible_by_step.size == steps.size
   claim every at, step in steps {
-    result.is_in_view[at] == is_in_view(terrain, line_from(step, summit), camera.tripod)
+    result.visible_by_step[at] == is_in_view(terrain, sight_line(step, summit), camera.tripod)
   }
 
-  sightings = steps.map(step => look(terrain, summit.line_from(step.place.point), camera))
+  sightings = steps.map(step => sighting_along(terrain, summit.line_from(step.place.point), camera))
   kinds = sightings.map(sighting => sighting.kind)
   View {
     stretches: runs.split(kinds).map(run => Stretch { run, outlook: outlook(sightings, run) }),
-    is_in_view: kinds.map(kind => kind == :in_view),
+    visible_by_step: kinds.map(kind => kind == :in_view),
   }
 }
 
-fn look(terrain: Terrain, line: Line, camera: Camera) -> Sighting {
+fn sighting_along(terrain: Terrain, line: Line, camera: Camera) -> Sighting {
   claim result.kind == kind_of(terrain, line, camera)
   claim if result.kind == :in_reach {
     result.height is some(least) and camera.tripod < least <= camera.reach

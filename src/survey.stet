@@ -7,13 +7,13 @@ import ./visibility { is_in_view, line_to }
 // A trail point, with a verdict for each summit in turn.
 pub data Viewpoint { place: Place, verdicts: List<Verdict> }
 
-// The viewpoints that see the same summits. `in_view` has an entry for each summit in turn.
-pub data Combination { in_view: List<Bool>, viewpoints: List<Viewpoint> }
+// The viewpoints that see the same summits.
+pub data Combination { visible_by_summit: List<Bool>, viewpoints: List<Viewpoint> }
 
 pub fn viewpoint(terrain: Terrain, place: Place, summits: [Summit], tripod: Height) -> Viewpoint {
   claim result.place == place and result.verdicts.size == summits.size
   claim every index, summit in summits {
-    result.in_view()[index] == is_in_view(terrain, line_to(summit, place.point), tripod)
+    result.visible_by_summit()[index] == is_in_view(terrain, line_to(summit, place.point), tripod)
   }
 
   // Each verdict is passed on whole, with its heights, its ridges and its gap.
@@ -39,39 +39,42 @@ pub proof fn summits_stand_alone(
     == viewpoint(terrain, place, changed, tripod).verdicts[index]
 }
 
-fn Viewpoint.in_view(self) -> List<Bool> { @verdicts.map(verdict => verdict is :visible) }
+fn Viewpoint.visible_by_summit(self) -> List<Bool> { @verdicts.map(verdict => verdict is :visible) }
 
 // Those with the most summits come first. Ties, and the viewpoints in each, are in trail order.
 pub fn combinations(viewpoints: [Viewpoint]) -> List<Combination> {
   // Each combination has just the viewpoints that see exactly its summits, and none is left out.
   claim every combination in result {
-    combination.viewpoints
-      == viewpoints.filter(viewpoint => viewpoint.in_view() == combination.in_view)
+    combination.viewpoints == viewpoints.filter(
+      viewpoint => viewpoint.visible_by_summit() == combination.visible_by_summit
+    )
   }
 
   claim every viewpoint in viewpoints {
-    result.count(combination => combination.in_view == viewpoint.in_view()) == 1
+    result.count(combination => combination.visible_by_summit == viewpoint.visible_by_summit()) == 1
   }
 
   // No combination is listed that nobody sees. With the claims above, none is listed twice.
   claim every combination in result { not combination.viewpoints.is_empty() }
 
   claim every index in 1..result.size {
-    result[index - 1].in_view.count(is_visible => is_visible)
-      >= result[index].in_view.count(is_visible => is_visible)
+    result[index - 1].visible_by_summit.count(is_visible => is_visible)
+      >= result[index].visible_by_summit.count(is_visible => is_visible)
   }
 
-  groups = viewpoints.group_by(viewpoint => viewpoint.in_view())
-  prove every in_view, group in groups {
-    group == viewpoints.filter(viewpoint => viewpoint.in_view() == in_view)
+  groups = viewpoints.group_by(viewpoint => viewpoint.visible_by_summit())
+  prove every seen, group in groups {
+    group == viewpoints.filter(viewpoint => viewpoint.visible_by_summit() == seen)
   }
 
-  var found = groups.map((in_view, group) => Combination { in_view, viewpoints: group })
+  var found =
+    groups.map((seen, group) => Combination { visible_by_summit: seen, viewpoints: group })
   prove every combination in found {
-    combination.viewpoints
-      == viewpoints.filter(viewpoint => viewpoint.in_view() == combination.in_view)
+    combination.viewpoints == viewpoints.filter(
+      viewpoint => viewpoint.visible_by_summit() == combination.visible_by_summit
+    )
   }
 
-  found.sort_by(combination => -combination.in_view.count(is_visible => is_visible))
+  found.sort_by(combination => -combination.visible_by_summit.count(is_visible => is_visible))
   found
 }

@@ -7,7 +7,10 @@ fn grouped(elevations: List<Int?>, trail: [Size]) -> List<(List<Bool>, List<Int>
   terrain = Terrain { rows: [elevations] }
   summits = [at(0), at(elevations.size - 1)].map(place => Summit { place })
   combinations(trail.map(column => viewpoint(terrain, at(column), summits, 1))).map(combination => {
-    (combination.in_view, combination.viewpoints.map(viewpoint => viewpoint.place.point.column))
+    (
+      combination.visible_by_summit,
+      combination.viewpoints.map(viewpoint => viewpoint.place.point.column),
+    )
   })
 }
 

@@ -24,20 +24,20 @@ pub fn findings(terrain: Terrain, steps: [Step], summits: [Summit], camera: Came
   // The best run names just the summits that each of its steps sees, and no step sees more.
   claim if result.best is some(chosen) {
     chosen.run.last < steps.size and every at in chosen.run.first..chosen.run.last + 1 {
-      seen_from(terrain, steps[at], summits, camera) == chosen.in_view
+      seen_from(terrain, steps[at], summits, camera) == chosen.visible_by_summit
     }
   }
 
-  claim if result.best is some(chosen) { count_of(chosen.in_view) > 0 }
+  claim if result.best is some(chosen) { count_of(chosen.visible_by_summit) > 0 }
   claim every step in steps {
     count_of(seen_from(terrain, step, summits, camera))
-      <= if result.best is some(chosen) { count_of(chosen.in_view) } else { 0 }
+      <= if result.best is some(chosen) { count_of(chosen.visible_by_summit) } else { 0 }
   }
 
   views = summits.map(summit => stretches.view(terrain, steps, summit, camera))
-  seen = List.filled_by(steps.size, at => views.map(each => each.is_in_view[at]))
+  seen = List.filled_by(steps.size, at => views.map(each => each.visible_by_step[at]))
   prove every at, step in steps { seen[at] == seen_from(terrain, step, summits, camera) }
-  Findings { views, best: best_run.best(seen) }
+  Findings { views, best: best_run.find(seen) }
 }
 
 // A summit's stretches don't depend on the other summits, or on their elevations.

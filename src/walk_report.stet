@@ -26,7 +26,7 @@ pub fn text(
   }
 
   if findings.best is some(best) {
-    in_view = report.labels(summits, best.in_view).join(" + ")
+    in_view = report.labels(summits, best.visible_by_summit).join(" + ")
     page.add("\nBest: {span(steps, best.run)}: {in_view}\n")
   } else {
     page.add("\nBest: no summit in view\n")
