@@ -1,10 +1,11 @@
-// Decides whether a camera at the start of a line sees its end.
+// Decides whether a camera at the start of a line sees its end, which is on the ground or at a
+// summit's surveyed elevation.
 import ./crossings { Fraction, Line }
 import ./surface
 import ./terrain { Point, Spot, Terrain }
 import ./visibility { Part, has_end_ground, is_buried, is_in_view, is_mapped, is_obstructed }
 
-part proofs/sight
+part proofs/sight, proofs/own_elevation
 
 pub type Height = Int where it >= 0, "can't be negative"
 
@@ -152,34 +153,6 @@ pub fn look(terrain: Terrain, line: Line, tripod: Height) -> Verdict {
     if is_blocked { :blocked_with_gap(camera_height, ridges, point) } else { :unknown(point) }
   } else {
     if is_blocked { :blocked(camera_height, ridges) } else { :visible }
-  }
-}
-
-// The verdicts are of the same kind, with the same height or lower bound.
-spec fn Verdict.agrees_with(self, other: Verdict) -> Bool {
-  match self {
-    :visible | :buried(_) => other == self
-    :blocked(height, _) => other is :blocked(same, _) and same == height
-    :blocked_with_gap(bound, _, _) => other is :blocked_with_gap(same, _, _) and same == bound
-    :unknown(_) => other is :unknown(_)
-  }
-}
-
-// Ending a line at the elevation that the grid already has there changes no verdict or height.
-pub proof fn own_elevation_changes_nothing(terrain: Terrain, line: Line, tripod: Height) {
-  require line.end_elevation == terrain.elevation(line.end.column, line.end.row)
-
-  spec plain = Line { ..line, end_elevation: none }
-  claim if look(terrain, line, tripod) returns surveyed {
-    if look(terrain, plain, tripod) returns unsurveyed { surveyed.agrees_with(unsurveyed) }
-  }
-
-  // The same heights are obstructed on both lines, so neither verdict's can be the lower.
-  same_view(terrain, line, plain, tripod)
-  if look(terrain, line, tripod) returns surveyed {
-    if look(terrain, plain, tripod) returns unsurveyed {
-      same_view(terrain, line, plain, min(surveyed.height(), unsurveyed.height()))
-    }
   }
 }
 

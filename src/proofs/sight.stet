@@ -104,15 +104,3 @@ proof fn heights_decide(terrain: Terrain, line: Line, crossings: [Fraction], hei
 
   if line.start != line.end { visibility.crossings_suffice(terrain, line, height) }
 }
-
-// The camera height or the lower bound, if the verdict has one.
-spec fn Verdict.height(self) -> Int {
-  if self is :blocked(height, _) | :blocked_with_gap(height, _, _) { height } else { 0 }
-}
-
-proof fn same_view(terrain: Terrain, line: Line, plain: Line, height: Int) {
-  require line.end_elevation == terrain.elevation(line.end.column, line.end.row)
-  require plain == Line { ..line, end_elevation: none }
-  claim is_mapped(terrain, line) == is_mapped(terrain, plain)
-  claim is_obstructed(terrain, line, height) == is_obstructed(terrain, plain, height)
-}
