@@ -1,5 +1,7 @@
 // Finds where a straight line between two grid points crosses the triangles' edges. The ground is
-// straight from one crossing to the next, so those are the only places that need a test.
+// straight from one crossing to the next, so between the line's ends, those are the only places
+// that need a test. A line may end below the ground or over a gap, so `sight.look` tests its end
+// too.
 import ./terrain { Point, Scale, Spot }
 
 // A part of the way along a line, strictly between its ends.

@@ -92,11 +92,11 @@ pub fn look(terrain: Terrain, line: Line, tripod: Height) -> Verdict {
   proof missing_ends_are_gaps(terrain, line)
   base = terrain.elevation(line.start.column, line.start.row) else return :unknown(line.start)
   end_ground = terrain.elevation(line.end.column, line.end.row)
-  summit = (line.end_elevation else end_ground) else return :unknown(line.end)
+  summit_elevation = (line.end_elevation else end_ground) else return :unknown(line.end)
 
   // The crossings can't show what happens after the last of them, where the line may go into the
   // ground, or pass over ground that's missing.
-  if end_ground is some(level) and summit < level { return :buried(level) }
+  if end_ground is some(level) and summit_elevation < level { return :buried(level) }
   var gap: Point? = if end_ground is none { line.end } else { none }
 
   var camera_height: i128 = tripod
@@ -125,7 +125,7 @@ pub fn look(terrain: Terrain, line: Line, tripod: Height) -> Verdict {
       continue
     }
 
-    needed = height_to_clear(ground, fraction, base, summit)
+    needed = height_to_clear(ground, fraction, base, summit_elevation)
 
     // The code's height is the one that the invariants speak of.
     prove max(needed, 0) == least_height(terrain, line, fraction)
@@ -158,8 +158,9 @@ pub fn look(terrain: Terrain, line: Line, tripod: Height) -> Verdict {
 
 // Returns the smallest whole camera height whose sight line passes strictly above the ground at
 // `fraction` of the way. `ground` is the elevation there times `fraction.whole`.
-fn height_to_clear(ground: i128, fraction: Fraction, base: Int, summit: Int) -> i128 {
-  grazing = (ground - i128(summit) * fraction.done).floor_div(fraction.whole - fraction.done)
+fn height_to_clear(ground: i128, fraction: Fraction, base: Int, summit_elevation: Int) -> i128 {
+  grazing =
+    (ground - i128(summit_elevation) * fraction.done).floor_div(fraction.whole - fraction.done)
   grazing + 1 - base
 }
 

@@ -1,4 +1,5 @@
-// Connects the list of crossings that `look` tests with the definition of visibility.
+// The lemmas for `look`'s claims. They connect the list of crossings that it tests with the
+// definition of visibility, and show that the ridges and the gaps that it names are real.
 part of sight
 
 spec fn part_of(fraction: Fraction) -> Part { Part { done: fraction.done, whole: fraction.whole } }
@@ -8,9 +9,9 @@ spec fn least_height(terrain: Terrain, line: Line, fraction: Fraction) -> Int {
   part = part_of(fraction)
   if not part.has_ground(terrain, line) { return 0 }
   base = surface.level(terrain, line.start.column, line.start.row)
-  summit = visibility.end_level(terrain, line)
+  summit_elevation = visibility.end_level(terrain, line)
   ground = surface.ground(terrain, part.x(line), part.y(line), part.whole)
-  max((ground - summit * part.done).floor_div(part.whole - part.done) + 1 - base, 0)
+  max((ground - summit_elevation * part.done).floor_div(part.whole - part.done) + 1 - base, 0)
 }
 
 proof fn least_height_is_least(terrain: Terrain, line: Line, fraction: Fraction, height: Int) {
@@ -20,9 +21,9 @@ proof fn least_height_is_least(terrain: Terrain, line: Line, fraction: Fraction,
 
   part = part_of(fraction)
   base = surface.level(terrain, line.start.column, line.start.row)
-  summit = visibility.end_level(terrain, line)
+  summit_elevation = visibility.end_level(terrain, line)
   ground = surface.ground(terrain, part.x(line), part.y(line), part.whole)
-  floor_bound(ground - summit * part.done, part.whole - part.done, base + height)
+  floor_bound(ground - summit_elevation * part.done, part.whole - part.done, base + height)
 }
 
 proof fn crest_is_real(terrain: Terrain, line: Line, fraction: Fraction, ridge: Ridge) {

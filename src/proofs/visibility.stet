@@ -1,6 +1,9 @@
 // Why the crossings suffice. Any part of a line lies between two neighboring crossings or ends.
 // All three are in one triangle, where the corners' weights and the clearance change evenly, so
 // what's positive at those two is positive between them.
+//
+// A buried line is the exception, since it can clear every crossing. The lemmas from `last_of` on
+// show that it goes into the ground close to its end, however high the camera is.
 part of visibility
 
 spec fn Part.is_at_most(self, other: Part) -> Bool { @done * other.whole <= other.done * @whole }
