@@ -64,6 +64,18 @@ proof fn is_listed(line: Line, crossings: [Fraction], part: Part) {
   prove crossings.has(Fraction { done: part.done, whole: part.whole })
 }
 
+// Each crossing that the definition of visibility speaks of is in the code's list.
+proof fn all_are_listed(line: Line, crossings: [Fraction]) {
+  require lists_crossings(line, crossings)
+  claim every part: Part {
+    if part.is_crossing(line) {
+      any fraction in crossings { part_of(fraction) == part }
+    }
+  } by {
+    is_listed(line, crossings, part)
+  }
+}
+
 proof fn gaps_decide(terrain: Terrain, line: Line, crossings: [Fraction]) {
   require visibility.has_ends(terrain, line), not is_buried(terrain, line)
   require lists_crossings(line, crossings)
@@ -71,14 +83,7 @@ proof fn gaps_decide(terrain: Terrain, line: Line, crossings: [Fraction]) {
     == (has_end_ground(terrain, line)
       and every fraction in crossings { part_of(fraction).has_ground(terrain, line) })
 
-  prove every part: Part {
-    if part.is_crossing(line) {
-      any fraction in crossings { part_of(fraction) == part }
-    }
-  } by {
-    is_listed(line, crossings, part)
-  }
-
+  all_are_listed(line, crossings)
   if line.start != line.end { visibility.crossings_suffice(terrain, line, 0) }
 }
 
@@ -88,14 +93,7 @@ proof fn heights_decide(terrain: Terrain, line: Line, crossings: [Fraction], hei
   claim is_obstructed(terrain, line, height)
     == any fraction in crossings { height < least_height(terrain, line, fraction) }
 
-  prove every part: Part {
-    if part.is_crossing(line) {
-      any fraction in crossings { part_of(fraction) == part }
-    }
-  } by {
-    is_listed(line, crossings, part)
-  }
-
+  all_are_listed(line, crossings)
   prove every fraction in crossings {
     part_of(fraction).blocks(terrain, line, height)
       == (height < least_height(terrain, line, fraction))
