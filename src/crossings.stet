@@ -1,7 +1,6 @@
 // Finds where a straight line between two grid points crosses the triangles' edges. The ground is
-// straight from one crossing to the next, so between the line's ends, those are the only places
-// that need a test. A line may end below the ground or over a gap, so `sight.look` tests its end
-// too.
+// straight from one crossing to the next, so no other place between the ends needs a test. The line
+// may end below the ground or over a missing grid point, so `sight.look` tests its end as well.
 import ./terrain { Point, Scale, Spot }
 
 // A part of the way along a line, strictly between its ends.
