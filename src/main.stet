@@ -67,16 +67,15 @@ fn make_report(options: Options) -> Text {
   }
 
   // A walk's report is of that trail's steps, for the spacing and the reach that were given too.
-  claim before walk_report.text(steps, findings, summits, tripod, reach) {
-    tripod == options.tripod
-      and reach == options.reach
+  claim before walk_report.text(steps, findings, summits, camera) {
+    camera.tripod == options.tripod
+      and camera.given_reach == options.reach
       and (any read_summits(file, _) returned read { file == options.summits and read == summits })
       and any read_trail(file, terrain) returned trail {
         file == options.trail
           and options.walk is some(spacing)
           and steps == route.steps(trail, spacing)
-          and findings
-            == walk.findings(terrain, steps, summits, Camera { tripod, reach: reach else tripod })
+          and findings == walk.findings(terrain, steps, summits, camera)
       }
   }
 
@@ -102,9 +101,9 @@ fn make_report(options: Options) -> Text {
 
   if options.walk is some(spacing) {
     steps = route.steps(trail, spacing)
-    camera = Camera { tripod: options.tripod, reach: options.reach else options.tripod }
+    camera = Camera { tripod: options.tripod, given_reach: options.reach }
     findings = walk.findings(terrain, steps, summits, camera)
-    return walk_report.text(steps, findings, summits, options.tripod, options.reach)
+    return walk_report.text(steps, findings, summits, camera)
   }
 
   viewpoints = trail.map(place => survey.viewpoint(terrain, place, summits, options.tripod))

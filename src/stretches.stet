@@ -31,9 +31,9 @@ spec fn sight_line(step: Step, summit: Summit) -> Line { line_to(summit, step.pl
 
 spec fn kind_of(terrain: Terrain, line: Line, camera: Camera) -> Kind {
   if is_in_view(terrain, line, camera.tripod) { return :in_view }
-  if is_in_view(terrain, line, camera.reach) { return :in_reach }
+  if is_in_view(terrain, line, camera.reach()) { return :in_reach }
   if is_buried(terrain, line) { return :buried }
-  if is_obstructed(terrain, line, camera.reach) { :hidden } else { :unknown }
+  if is_obstructed(terrain, line, camera.reach()) { :hidden } else { :unknown }
 }
 
 spec fn Outlook.kind(self) -> Kind {
@@ -76,7 +76,7 @@ pub fn view(terrain: Terrain, steps: [Step], summit: Summit, camera: Camera) -> 
   // A height in reach is within the reach, and is the smallest that works at all of its steps.
   claim every stretch in result.stretches {
     if stretch.outlook is :in_reach(given) {
-      camera.tripod < given <= camera.reach and every height: i128 {
+      camera.tripod < given <= camera.reach() and every height: i128 {
         if height >= 0 {
           (height >= given) == every at in stretch.run.first..stretch.run.last + 1 {
             is_in_view(terrain, sight_line(steps[at], summit), height)
@@ -90,7 +90,7 @@ pub fn view(terrain: Terrain, steps: [Step], summit: Summit, camera: Camera) -> 
   claim every stretch in result.stretches {
     if stretch.outlook is :hidden(some(easiest)) {
       stretch.run.has(easiest.step)
-        and easiest.height > camera.reach
+        and easiest.height > camera.reach()
         and is_in_view(terrain, sight_line(steps[easiest.step], summit), easiest.height)
     }
   }
@@ -124,10 +124,10 @@ pub fn view(terrain: Terrain, steps: [Step], summit: Summit, camera: Camera) -> 
 fn sighting_along(terrain: Terrain, line: Line, camera: Camera) -> Sighting {
   claim result.kind == kind_of(terrain, line, camera)
   claim if result.kind == :in_reach {
-    result.height is some(least) and camera.tripod < least <= camera.reach
+    result.height is some(least) and camera.tripod < least <= camera.reach()
   }
 
-  claim if result.kind == :hidden and result.height is some(least) { least > camera.reach }
+  claim if result.kind == :hidden and result.height is some(least) { least > camera.reach() }
   claim every height: i128 {
     if height >= 0 and result.kind != :in_view {
       is_in_view(terrain, line, height) == (result.height is some(least) and height >= least)
@@ -137,11 +137,11 @@ fn sighting_along(terrain: Terrain, line: Line, camera: Camera) -> Sighting {
   match sight.look(terrain, line, camera.tripod) {
     :visible => Sighting { kind: :in_view, height: none }
     :blocked(height, _) => {
-      Sighting { kind: if height <= camera.reach { :in_reach } else { :hidden }, height }
+      Sighting { kind: if height <= camera.reach() { :in_reach } else { :hidden }, height }
     }
     // A camera at the bound clears the known ground, and then the gap decides.
     :blocked_with_gap(bound, _, _) => {
-      Sighting { kind: if bound <= camera.reach { :unknown } else { :hidden }, height: none }
+      Sighting { kind: if bound <= camera.reach() { :unknown } else { :hidden }, height: none }
     }
     :buried(_) => Sighting { kind: :buried, height: none }
     :unknown(_) => Sighting { kind: :unknown, height: none }

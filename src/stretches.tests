@@ -8,7 +8,10 @@ fn at(column: Size) -> Point { Point { column, row: 0 } }
 fn walked(elevations: List<Int?>, columns: [Size], reach: Height) -> List<Stretch> {
   steps = columns.map(column => Step { place: Place { point: at(column), name: "" }, distance: 0 })
   summit = Summit { place: Place { point: at(elevations.size - 1), name: "" } }
-  view(Terrain { rows: [elevations] }, steps, summit, Camera { tripod: 2, reach }).stretches
+  view(Terrain { rows: [elevations] }, steps, summit, Camera {
+    tripod: 2,
+    given_reach: reach,
+  }).stretches
 }
 
 fn stretch(first: Size, last: Size, outlook: Outlook) -> Stretch {

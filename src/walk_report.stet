@@ -1,23 +1,16 @@
 // Words what a walk sees.
+import ./camera { Camera }
 import ./places { Summit }
 import ./report
 import ./route { Step }
 import ./runs { Run }
-import ./sight { Height }
 import ./stretches { Outlook }
 import ./walk { Findings }
 
-// `reach` is none unless the photographer gave one.
-pub fn text(
-  steps: [Step],
-  findings: Findings,
-  summits: [Summit],
-  tripod: Height,
-  reach: Height?,
-) -> Text {
+pub fn text(steps: [Step], findings: Findings, summits: [Summit], camera: Camera) -> Text {
   length = steps[steps.size - 1].distance
-  reaching = if reach is some(height) { ", reaching {height}" } else { "" }
-  var page = "WALK of length {length} at a tripod height of {tripod}{reaching}\n"
+  reaching = if camera.given_reach is some(height) { ", reaching {height}" } else { "" }
+  var page = "WALK of length {length} at a tripod height of {camera.tripod}{reaching}\n"
   for index, summit in summits {
     page.add("\n{summit.label()}\n")
     for stretch in findings.views[index].stretches {
