@@ -30,6 +30,9 @@ Options is cli.Cli {
   grid as "GRID", tripod as "--tripod HEIGHT", walk as "--walk SPACING", reach as "--reach HEIGHT"
 }
 
+// What the three files hold.
+data Inputs { terrain: Terrain, trail: List<Place>, summits: List<Summit> }
+
 type BadInput { message: Text }
 
 fn read_file<T: Owned>(file: cli.File, parse: fn(Str) -> T fails Mistake) -> T {
@@ -54,60 +57,64 @@ fn read_summits(file: cli.File, terrain: Terrain) -> List<Summit> {
   read_file(file, text => places.parse_summits(text, terrain))
 }
 
-fn make_report(options: Options) -> Text {
-  // The report is of every trail point in turn, for the grid, summits and tripod that were given.
-  claim before report.text(viewpoints, summits, tripod) {
-    tripod == options.tripod
-      and (any read_summits(file, _) returned read { file == options.summits and read == summits })
-      and any read_trail(file, terrain) returned trail {
-        file == options.trail and viewpoints.size == trail.size and every index, place in trail {
-          viewpoints[index] == survey.viewpoint(terrain, place, summits, tripod)
-        }
-      }
-  }
-
-  // A walk's report is of that trail's steps, for the spacing and the reach that were given too.
-  claim before walk_report.text(steps, findings, summits, camera) {
-    camera.tripod == options.tripod
-      and camera.given_reach == options.reach
-      and (any read_summits(file, _) returned read { file == options.summits and read == summits })
-      and any read_trail(file, terrain) returned trail {
-        file == options.trail
-          and options.walk is some(spacing)
-          and steps == route.steps(trail, spacing)
-          and findings == walk.findings(terrain, steps, summits, camera)
-      }
-  }
-
-  claim before read_trail(_, terrain) {
-    any read_grid(file) returned read { file == options.grid and read == terrain }
-  }
-
-  claim before read_summits(_, terrain) {
-    any read_grid(file) returned read { file == options.grid and read == terrain }
-  }
-
+fn read_inputs(options: Options) -> Inputs {
+  // Each part is from the file that was named for it, and the places were read for that grid.
   claim if succeeds {
-    if options.walk is none {
-      last report.text returned text and text == result
-    } else {
-      last walk_report.text returned text and text == result
-    }
+    (last read_grid(options.grid) returned terrain and terrain == result.terrain)
+      and (last read_trail(options.trail, result.terrain) returned trail and trail == result.trail)
+      and (last read_summits(options.summits, result.terrain) returned summits
+        and summits == result.summits)
   }
 
   terrain = read_grid(options.grid)
   trail = read_trail(options.trail, terrain)
   summits = read_summits(options.summits, terrain)
+  Inputs { terrain, trail, summits }
+}
 
-  if options.walk is some(spacing) {
-    steps = route.steps(trail, spacing)
-    camera = Camera { tripod: options.tripod, given_reach: options.reach }
-    findings = walk.findings(terrain, steps, summits, camera)
-    return walk_report.text(steps, findings, summits, camera)
+fn report_viewpoints(inputs: Inputs, tripod: Height) -> Text {
+  // The report is of every trail point in turn, for this grid, these summits and this tripod.
+  claim last report.text(_, inputs.summits, tripod) returned text and text == result
+  claim before report.text(viewpoints, _, _) {
+    viewpoints.size == inputs.trail.size and every index, place in inputs.trail {
+      viewpoints[index] == survey.viewpoint(inputs.terrain, place, inputs.summits, tripod)
+    }
   }
 
-  viewpoints = trail.map(place => survey.viewpoint(terrain, place, summits, options.tripod))
-  report.text(viewpoints, summits, options.tripod)
+  Inputs { terrain, trail, summits } = inputs
+  viewpoints = trail.map(place => survey.viewpoint(terrain, place, summits, tripod))
+  report.text(viewpoints, summits, tripod)
+}
+
+fn report_walk(inputs: Inputs, spacing: Spacing, camera: Camera) -> Text {
+  // The report is of this trail's steps, and of what this camera sees from them.
+  claim last walk_report.text(_, _, inputs.summits, camera) returned text and text == result
+  claim before walk_report.text(steps, findings, _, _) {
+    steps == route.steps(inputs.trail, spacing)
+      and findings == walk.findings(inputs.terrain, steps, inputs.summits, camera)
+  }
+
+  Inputs { terrain, trail, summits } = inputs
+  steps = route.steps(trail, spacing)
+  findings = walk.findings(terrain, steps, summits, camera)
+  walk_report.text(steps, findings, summits, camera)
+}
+
+fn make_report(options: Options) -> Text {
+  // It's the report that was asked for, of the files, the spacing and the heights that were given.
+  claim if succeeds {
+    last read_inputs(options) returned inputs
+      and if options.walk is some(spacing) {
+        camera = Camera { tripod: options.tripod, given_reach: options.reach }
+        last report_walk(inputs, spacing, camera) returned text and text == result
+      } else {
+        last report_viewpoints(inputs, options.tripod) returned text and text == result
+      }
+  }
+
+  inputs = read_inputs(options)
+  spacing = options.walk else return report_viewpoints(inputs, options.tripod)
+  report_walk(inputs, spacing, Camera { tripod: options.tripod, given_reach: options.reach })
 }
 
 fn main() -> u8 {
