@@ -253,7 +253,6 @@ proof fn follows_crossings(terrain: Terrain, line: Line, height: Int, part: Part
   span = span_around(line, part)
   triangle = triangle_around(line, part)
   span_ends_at_crossings(line, part)
-  order_is_transitive(from, part, to)
 
   // All three are in one triangle.
   span_is_in_triangle(line, part, from)
